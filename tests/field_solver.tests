@@ -1,0 +1,140 @@
+// A slow reference that shares nothing with the formulas. It cuts the trace's outline into panels,
+// and finds the charge on each that puts them all at one volt (the method of moments).
+//
+// Lengths are in heights. The lower plane is at y = 0, and the trace's underside at y = 1.
+
+import math { pi }
+import /formulas
+
+const panels_per_side = 12
+const vacuum_ohms = 376.7303
+
+data Point { x: F64, y: F64 }
+data Panel { start: Point, end: Point }
+
+fn Panel.at(self, share: F64) -> Point {
+  Point { x: @start.x + share * (@end.x - @start.x), y: @start.y + share * (@end.y - @start.y) }
+}
+
+// Returns the mean, along the panel, of the logarithm of the distance to a point.
+fn Panel.mean_log_distance(self, x: F64, y: F64) -> F64 {
+  (dx, dy) = (@end.x - @start.x, @end.y - @start.y)
+  length = dx.hypot(dy)
+  along = ((x - @start.x) * dx + (y - @start.y) * dy) / length
+  across = ((y - @start.y) * dx - (x - @start.x) * dy).abs() / length
+  (log_integral(length - along, across) - log_integral(-along, across)) / length
+}
+
+fn log_integral(along: F64, across: F64) -> F64 {
+  along * along.hypot(across).ln() - along + across * along.atan2(across)
+}
+
+// Returns the right half of the outline, with smaller panels near the corners, where charge crowds.
+fn half_outline(width: F64, thickness: F64) -> List<Panel> {
+  angles = List.filled_by(panels_per_side, i => pi / 2.0 * F64(i) / F64(panels_per_side))
+  corners = angles.map(a => Point { x: width / 2.0 * a.sin(), y: 1.0 })
+    + angles.map(a => Point { x: width / 2.0, y: 1.0 + thickness * a.sin().powi(2) })
+    + angles.map(a => Point { x: width / 2.0 * a.cos(), y: 1.0 + thickness })
+    + [Point { x: 0.0, y: 1.0 + thickness }]
+  List.filled_by(corners.size - 1, i => Panel { start: corners[i], end: corners[i + 1] })
+}
+
+// Solves linear equations, each given as its coefficients and then its right side.
+fn solve(take equations: List<List<F64>>) -> List<F64> {
+  size = equations.size
+  for column in 0..size {
+    pivot = equations[column..].find_max_by(row => row[column].abs()) else panic("no rows")
+    equations.swap(column, column + pivot)
+    for row in 0..size {
+      if row == column { continue }
+      factor = equations[row][column] / equations[column][column]
+      for i in column..=size { equations[row][i] -= factor * equations[column][i] }
+    }
+  }
+
+  List.filled_by(size, i => equations[i][size] / equations[i][i])
+}
+
+// Returns the capacitance per length, in units of the vacuum's permittivity. `potential` is 2 pi
+// times what a unit of charge on a panel causes at a point.
+fn capacitance(width: F64, thickness: F64, potential: fn(Panel, F64, F64) -> F64) -> F64 {
+  panels = half_outline(width, thickness)
+  equations = panels.map(observer => {
+    Point { x, y } = observer.at(0.5)
+    panels.map(source => potential(source, x, y) + potential(source, -x, y)) + [1.0]
+  })
+
+  4.0 * pi * solve(equations).sum()
+}
+
+// The dielectric's face and the plane reflect a charge in an endless row of images.
+fn potential_over_dielectric(source: Panel, x: F64, y: F64, permittivity: F64) -> F64 {
+  reflection = (permittivity - 1.0) / (permittivity + 1.0)
+  var sum = reflection * source.mean_log_distance(x, 2.0 - y) - source.mean_log_distance(x, y)
+  if reflection == 0.0 { return sum + source.mean_log_distance(x, -y) }
+
+  var weight = 1.0 - reflection * reflection, sums = List<F64>()
+  for image in 1..=10 {
+    sum += weight * source.mean_log_distance(x, 2.0 - y - 2.0 * F64(image))
+    weight *= -reflection
+    if image > 3 { sums.push(sum) }
+  }
+
+  // The series alternates and converges slowly, so its partial sums are averaged over and over.
+  while sums.size > 1 {
+    sums = List.filled_by(sums.size - 1, i => (sums[i] + sums[i + 1]) / 2.0)
+  }
+
+  sums[0]
+}
+
+// The charge's own logarithm is integrated exactly, and the planes' smooth part by Gauss's rule.
+fn potential_between_planes(source: Panel, x: F64, y: F64, gap: F64) -> F64 {
+  scale = pi / (2.0 * gap)
+  var sum = -source.mean_log_distance(x, y)
+  for share in [0.2113249, 0.7886751] {
+    charge = source.at(share)
+    sideways = (scale * (x - charge.x)).sinh()
+    to_image = sideways.hypot((scale * (y + charge.y)).sin())
+    to_charge = sideways.hypot((scale * (y - charge.y)).sin())
+    sum += (to_image / to_charge * (x - charge.x).hypot(y - charge.y)).ln() / 2.0
+  }
+
+  sum
+}
+
+fn solved_microstrip(width: F64, thickness: F64, permittivity: F64) -> F64 {
+  in_air = capacitance(width, thickness, (p, x, y) => potential_over_dielectric(p, x, y, 1.0))
+  on_board =
+    capacitance(width, thickness, (p, x, y) => potential_over_dielectric(p, x, y, permittivity))
+  vacuum_ohms / (in_air * on_board).sqrt()
+}
+
+fn solved_stripline(width: F64, thickness: F64, permittivity: F64) -> F64 {
+  in_air =
+    capacitance(width, thickness, (p, x, y) => potential_between_planes(p, x, y, 2.0 + thickness))
+  vacuum_ohms / (in_air * permittivity.sqrt())
+}
+
+// The solver itself is checked against the exact solutions for traces of no thickness in air.
+expect solved_microstrip(1.0, 1e-6, 1.0).is_near(126.424, 0.15)
+expect solved_stripline(2.0, 1e-6, 1.0).is_near(65.354, 0.1)
+
+// In these two tests, the copper is up to as thick as the trace is wide or the dielectric is high.
+test "microstrip agrees with the field solver across its range" {
+  set_time_limit(120s)
+  width = each(0.01, 0.1, 0.5, 1.0, 3.0, 10.0, 100.0)
+  thickness = min(width, 1.0) * each(0.001, 0.2, 1.0)
+  (permittivity, tolerance) = each((1.0, 0.015), (4.3, 0.015), (10.0, 0.015), (128.0, 0.035))
+  solved = solved_microstrip(width, thickness, permittivity)
+  expect formulas.microstrip(width, thickness, permittivity).is_near(solved, solved * tolerance)
+}
+
+test "stripline agrees with the field solver across its range" {
+  set_time_limit(120s)
+  width = each(0.01, 0.1, 0.5, 1.0, 3.0, 10.0, 20.0)
+  thickness = min(width, 1.0) * each(0.001, 0.2, 1.0)
+  permittivity = each(1.0, 128.0)
+  solved = solved_stripline(width, thickness, permittivity)
+  expect formulas.stripline(width, thickness, permittivity).is_near(solved, solved * 0.015)
+}
