@@ -1,0 +1,108 @@
+const outer = Stackup { line: :microstrip, height: 0.2, thickness: 0.035, permittivity: 4.3 }
+const inner = Stackup { ..outer, line: :stripline }
+
+// Generated floats seldom land in a range, so the tests draw how far along one to go.
+type Share = Int where 0 <= it <= 1000
+
+fn along(share: Share, low: F64, high: F64) -> F64 {
+  (low * (high / low).pow(F64(share) / 1000.0)).clamp(low, high)
+}
+
+data Board { line: Line, height: Share, thickness: Share, permittivity: Share }
+
+fn Board.in_range(self) -> Stackup {
+  height = along(@height, 1e-6, 1e4)
+  thickness = height * along(@thickness, 1e-6, 1e3)
+  Stackup { line: @line, height, thickness, permittivity: along(@permittivity, 1.0, 128.0) }
+}
+
+fn Stackup.width_in_range(self, share: Share) -> F64 {
+  @height * along(share, @line.ratios.low, @line.ratios.high)
+}
+
+fn refusal(stackup: Stackup, width: F64) -> Text {
+  _ = stackup.impedance(width) catch e { return "{e}" }
+  "no refusal"
+}
+
+expect outer.impedance(0.35).ohms.is_near(50.7091, 1e-4)
+expect inner.impedance(0.15).ohms.is_near(48.9970, 1e-4)
+
+test "the unit of length doesn't matter" {
+  microns = Stackup { ..outer, height: 200.0, thickness: 35.0 }
+  expect microns.impedance(350.0).ohms == outer.impedance(0.35).ohms
+}
+
+test "a ratio outside the range is refused" {
+  expect outer.impedance(each(0.001999, 20.001)) fails :ratio_out_of_range(_, _)
+  expect inner.impedance(each(0.001999, 4.001)) fails :ratio_out_of_range(_, _)
+}
+
+test "a permittivity outside the range is refused" {
+  ceramic = Stackup { ..each(outer, inner), permittivity: 128.001 }
+  expect ceramic.impedance(0.2) fails :permittivity_out_of_range(_, _)
+}
+
+test "the ends of the range are in it, however the division rounds" {
+  (line, widest) = each((Line.microstrip, 100), (Line.stripline, 20))
+  permittivity = each(1.0, 128.0)
+  for microns in 1..=2000 {
+    stackup = Stackup { ..outer, line, height: F64.from_decimal(microns, -3), permittivity }
+    narrow = stackup.impedance(F64.from_decimal(microns, -5))
+    wide = stackup.impedance(F64.from_decimal(microns * widest, -3))
+    expect narrow.ohms > wide.ohms
+  }
+}
+
+test "a dimension has to be a finite number above zero" {
+  bad = each(0.0, -0.0, -0.2, F64.nan(), F64.infinity(), -F64.infinity())
+  stackup = each(outer, inner)
+  expect stackup.impedance(bad) fails :not_positive(:width)
+  expect Stackup { ..stackup, height: bad }.impedance(0.2) fails :not_positive(:height)
+  expect Stackup { ..stackup, thickness: bad }.impedance(0.2) fails :not_positive(:thickness)
+}
+
+test "negative dimensions are refused even though their ratios are in range" {
+  upside_down = Stackup { ..outer, height: -0.2, thickness: -0.035 }
+  expect upside_down.impedance(-0.35) fails :not_positive(:width)
+}
+
+test "a permittivity that no material has is refused" {
+  permittivity = each(0.999, 0.0, -4.3, F64.nan(), F64.infinity())
+  expect Stackup { ..outer, permittivity }.impedance(0.2) fails :impossible_permittivity
+}
+
+test "a thickness that floats can't compute with is refused" {
+  expect Stackup { ..inner, thickness: each(1e-300, 1e300) }.impedance(0.2) fails :not_computable
+}
+
+test "a refusal says what's wrong" {
+  expect refusal(outer, 0.0) == "the width has to be a finite number above zero"
+  expect refusal(inner, 5.0)
+    == "the width-to-height ratio is 25, but the formula is valid from 0.01 to 20"
+  expect refusal(Stackup { ..outer, permittivity: 200.0 }, 0.2)
+    == "the permittivity is 200, but the formula is valid from 1 to 128"
+}
+
+test "impedance falls across the whole range" (board: Board) {
+  stackup = board.in_range()
+  var previous = F64.infinity()
+  for step in 0..=100 {
+    ohms = stackup.impedance(stackup.width_in_range(step * 10)).ohms
+    expect 0.0 < ohms < previous
+    previous = ohms
+  }
+}
+
+test "the slightest widening never raises the impedance" (board: Board, start: Share) {
+  stackup = board.in_range()
+  var width = stackup.width_in_range(min(start, 999)), previous = stackup.impedance(width).ohms
+  for growth in [0.0, 1e-13, 1e-10] {
+    for _ in 0..30 {
+      width = (width * (1.0 + growth)).nextafter(F64.infinity())
+      ohms = stackup.impedance(width).ohms
+      expect ohms <= previous
+      previous = ohms
+    }
+  }
+}
