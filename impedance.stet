@@ -3,6 +3,7 @@
 //
 //     board = Stackup { line: :microstrip, height: 0.2, thickness: 0.035, permittivity: 4.3 }
 //     ohms = board.impedance(0.35).ohms
+//     width = board.width_for(50.0).width
 //
 // Lengths can be in any unit, as long as they're all in the same one.
 
@@ -12,6 +13,7 @@ must only panic explicitly
 
 import extra/dual { Elementary }
 import ./formulas
+import ./search
 
 // The numbers from `low` to `high`, including both.
 pub data Bounds { low: F64, high: F64 }
@@ -39,7 +41,7 @@ pub type Trace { pub readonly stackup: Stackup, pub readonly width: F64, pub rea
   claim is_physical(@stackup, @width)
   claim is_in_range(@stackup, @width, 1e-14)
 
-pub type Input = width | height | thickness
+pub type Input = width | height | thickness | target
 
 pub type Refusal =
   // The input is zero, negative, infinite or NaN.
@@ -48,6 +50,8 @@ pub type Refusal =
   | impossible_permittivity
   | ratio_out_of_range(ratio: F64, valid: Bounds)
   | permittivity_out_of_range(permittivity: F64, valid: Bounds)
+  // No width in range has the target impedance. `reachable` is the ohms that they do have.
+  | out_of_reach(target: F64, reachable: Bounds)
   // The lengths are too extreme for 64-bit floats.
   | not_computable
 
@@ -58,10 +62,14 @@ Refusal is Shown {
       :impossible_permittivity => "the permittivity has to be a finite number, and at least 1"
       :ratio_out_of_range(ratio, valid) => "the width-to-height ratio is {ratio}, but the formula is valid from {valid.low} to {valid.high}"
       :permittivity_out_of_range(permittivity, valid) => "the permittivity is {permittivity}, but the formula is valid from {valid.low} to {valid.high}"
+      :out_of_reach(target, reachable) => "no width in range gives {target} ohms, only about {reachable.low.to_fixed(2)} to {reachable.high.to_fixed(2)}"
       :not_computable => "the lengths are too extreme to compute with"
     }
   }
 }
+
+// How far a solved width's impedance may be from the target.
+pub const tolerance_ohms = 0.1
 
 // A length's ratio to the height. The formulas take fourth powers, which overflow not far beyond.
 const computable_ratios = Bounds { low: 1e-50, high: 1e50 }
@@ -85,6 +93,46 @@ pub fn Stackup.impedance(self, width: F64) -> Trace fails Refusal uses nothing {
   @check_computable(@thickness)
   Trace { stackup: self, width, ohms: @ohms_at(ratio) }
 }
+
+// Returns a trace whose width is in range, and whose impedance is within `tolerance_ohms` of the
+// target.
+pub fn Stackup.width_for(self, target_ohms: F64) -> Trace fails Refusal uses nothing {
+  claim terminates
+  claim never panics except [search_missed]
+  claim if succeeds { identical(result, @impedance(result.width)) }
+  claim if succeeds { (result.ohms - target_ohms).abs() <= 0.1 }
+  claim if fails :out_of_reach(_, _) {
+    not (@ohms_at(@line.ratios.high) <= target_ohms <= @ohms_at(@line.ratios.low))
+  }
+
+  check_positive(target_ohms, :target)
+  @check_physical()
+  @check_permittivity_range()
+
+  width = @solve(target_ohms, @line.ratios)
+  on_target(@impedance(width), target_ohms)
+}
+
+// Returns the width for a target, among those that have these ratios to the height.
+fn Stackup.solve(self, target_ohms: F64, ratios: Bounds) -> F64 {
+  @check_computable(@thickness)
+  reachable = Bounds { low: @ohms_at(ratios.high), high: @ohms_at(ratios.low) }
+  if not reachable.has(target_ohms) { fail Refusal.out_of_reach(target_ohms, reachable) }
+
+  width = @height * search.crossing(ratio => @formula(ratio), target_ohms, ratios.low, ratios.high)
+
+  // Below the smallest normal float, a width has too few digits to stand for the ratio.
+  if not (F64.smallest_normal() <= width <= F64.max_value()) { fail Refusal.not_computable }
+  width
+}
+
+// The search isn't proved, so each of its answers is put back through the formula and checked.
+fn on_target(trace: Trace, target_ohms: F64) -> Trace {
+  if not trace.ohms.is_near(target_ohms, tolerance_ohms) { search_missed() }
+  trace
+}
+
+fn search_missed() -> never { panic("the search missed an impedance that's within reach") }
 
 fn check_positive(value: F64, input: Input) {
   if not (value.is_finite() and value > 0.0) { fail Refusal.not_positive(input) }

@@ -20,10 +20,12 @@ fn Stackup.width_in_range(self, share: Share) -> F64 {
   @height * along(share, @line.ratios.low, @line.ratios.high)
 }
 
-fn refusal(stackup: Stackup, width: F64) -> Text {
-  _ = stackup.impedance(width) catch e { return "{e}" }
-  "no refusal"
+fn refusal(call: fn() -> Trace fails Refusal) -> Refusal {
+  _ = call() catch e { return e }
+  panic("the call wasn't refused")
 }
+
+fn message(call: fn() -> Trace fails Refusal) -> Text { refusal(call).text() }
 
 expect outer.impedance(0.35).ohms.is_near(50.7091, 1e-4)
 expect inner.impedance(0.15).ohms.is_near(48.9970, 1e-4)
@@ -77,10 +79,10 @@ test "a thickness that floats can't compute with is refused" {
 }
 
 test "a refusal says what's wrong" {
-  expect refusal(outer, 0.0) == "the width has to be a finite number above zero"
-  expect refusal(inner, 5.0)
+  expect message(() => outer.impedance(0.0)) == "the width has to be a finite number above zero"
+  expect message(() => inner.impedance(5.0))
     == "the width-to-height ratio is 25, but the formula is valid from 0.01 to 20"
-  expect refusal(Stackup { ..outer, permittivity: 200.0 }, 0.2)
+  expect message(() => Stackup { ..outer, permittivity: 200.0 }.impedance(0.2))
     == "the permittivity is 200, but the formula is valid from 1 to 128"
 }
 
@@ -105,4 +107,53 @@ test "the slightest widening never raises the impedance" (board: Board, start: S
       previous = ohms
     }
   }
+}
+
+fn expect_round_trip(stackup: Stackup, target: F64) {
+  trace = stackup.width_for(target)
+  expect stackup.impedance(trace.width).ohms == trace.ohms
+
+  // This is far tighter than the promise, so that a weaker search shows before it matters.
+  expect trace.ohms.is_near(target, 1e-6)
+}
+
+expect outer.width_for(50.7091).width.is_near(0.35, 1e-5)
+expect inner.width_for(48.9970).width.is_near(0.15, 1e-5)
+
+test "the impedance of any width in range can be solved for" (board: Board, share: Share) {
+  stackup = board.in_range()
+  expect_round_trip(stackup, stackup.impedance(stackup.width_in_range(share)).ohms)
+}
+
+test "the reach ends exactly at the narrowest and the widest trace" (board: Board) {
+  stackup = board.in_range()
+  high = stackup.impedance(stackup.width_in_range(0)).ohms
+  low = stackup.impedance(stackup.width_in_range(1000)).ohms
+  expect_round_trip(stackup, high)
+  expect_round_trip(stackup, low)
+
+  for target in [high.nextafter(F64.infinity()), low.nextafter(0.0), 1e300, 1e-300] {
+    expect refusal(() => stackup.width_for(target)) == :out_of_reach(target, Bounds { low, high })
+  }
+}
+
+test "a target out of reach is told what can be reached" {
+  expect message(() => inner.width_for(200.0))
+    == "no width in range gives 200 ohms, only about 4.32 to 93.69"
+}
+
+test "solving refuses what the forward formula does" {
+  bad = each(0.0, -50.0, F64.nan(), F64.infinity())
+  expect outer.width_for(bad) fails :not_positive(:target)
+  expect Stackup { ..outer, height: bad }.width_for(50.0) fails :not_positive(:height)
+  expect Stackup { ..outer, thickness: bad }.width_for(50.0) fails :not_positive(:thickness)
+  expect Stackup { ..outer, permittivity: bad }.width_for(50.0) fails :impossible_permittivity
+  expect Stackup { ..outer, permittivity: 129.0 }.width_for(50.0) fails :permittivity_out_of_range(
+    _, _,
+  )
+}
+
+test "a width that a float can't hold is refused" {
+  height = each(5e-324, F64.max_value())
+  expect Stackup { ..outer, height, thickness: height }.width_for(20.0) fails :not_computable
 }
