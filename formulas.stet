@@ -10,12 +10,18 @@ import extra/dual { Elementary }
 const free_space_ohms = 376.730313412
 const euler = 2.718281828459045
 
+// The effective permittivity is a fitted curve. Just below this width, far outside its range, it
+// turns round and grows without limit, which would give narrower traces lower impedances. The true
+// value levels off, so it's held there.
+const narrowest_fit = 1e-4
+
 // Returns the impedance of a trace on top of a dielectric, with air above and a plane below.
 //
 // E. Hammerstad and Ø. Jensen, "Accurate Models for Microstrip Computer-Aided Design", 1980.
 pub fn microstrip<T: Elementary>(width: T, thickness: F64, permittivity: F64) -> T {
   thin_width = width + microstrip_widening(width, thickness, permittivity)
-  microstrip_in_air(thin_width) / effective_permittivity(thin_width, permittivity).sqrt()
+  effective = effective_permittivity(thin_width.max(T(narrowest_fit)), permittivity)
+  microstrip_in_air(thin_width) / effective.sqrt()
 }
 
 // Returns how much wider a trace of no thickness has to be to have the same impedance.

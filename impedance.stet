@@ -37,9 +37,22 @@ pub data Stackup {
 }
 
 // A width with its impedance. Only this module can make or change one.
-pub type Trace { pub readonly stackup: Stackup, pub readonly width: F64, pub readonly ohms: F64 }
+pub type Trace {
+  pub readonly stackup: Stackup,
+  pub readonly width: F64,
+  pub readonly ohms: F64,
+  // True if it came from an opt-out, so that nothing checked the formula's range.
+  pub readonly is_extrapolated: Bool,
+}
   claim is_physical(@stackup, @width)
-  claim is_in_range(@stackup, @width, 1e-14)
+  claim @is_extrapolated or is_in_range(@stackup, @width, 1e-14)
+
+Trace is Shown {
+  fn text(self) -> Text {
+    mark = if @is_extrapolated { " (extrapolated)" } else { "" }
+    "{@ohms.to_fixed(2)} ohms{mark}"
+  }
+}
 
 pub type Input = width | height | thickness | target
 
@@ -50,7 +63,7 @@ pub type Refusal =
   | impossible_permittivity
   | ratio_out_of_range(ratio: F64, valid: Bounds)
   | permittivity_out_of_range(permittivity: F64, valid: Bounds)
-  // No width in range has the target impedance. `reachable` is the ohms that they do have.
+  // None of the widths that the call may use has the target impedance. They have `reachable` ohms.
   | out_of_reach(target: F64, reachable: Bounds)
   // The lengths are too extreme for 64-bit floats.
   | not_computable
@@ -78,6 +91,7 @@ const computable_ratios = Bounds { low: 1e-50, high: 1e50 }
 pub fn Stackup.impedance(self, width: F64) -> Trace fails Refusal uses nothing {
   claim never panics
   claim if succeeds { identical(result.stackup, self) and result.width == width }
+  claim if succeeds { not result.is_extrapolated }
   claim if is_physical(self, width)
       and is_in_range(self, width, 0.0)
       and is_computable(self, @thickness) {
@@ -91,7 +105,7 @@ pub fn Stackup.impedance(self, width: F64) -> Trace fails Refusal uses nothing {
   ratio = width / @height
   if not @line.ratios.has_ratio(ratio) { fail Refusal.ratio_out_of_range(ratio, @line.ratios) }
   @check_computable(@thickness)
-  Trace { stackup: self, width, ohms: @ohms_at(ratio) }
+  Trace { stackup: self, width, ohms: @ohms_at(ratio), is_extrapolated: false }
 }
 
 // Returns a trace whose width is in range, and whose impedance is within `tolerance_ohms` of the
@@ -100,6 +114,7 @@ pub fn Stackup.width_for(self, target_ohms: F64) -> Trace fails Refusal uses not
   claim terminates
   claim never panics except [search_missed]
   claim if succeeds { identical(result, @impedance(result.width)) }
+  claim if succeeds { not result.is_extrapolated }
   claim if succeeds { (result.ohms - target_ohms).abs() <= 0.1 }
   claim if fails :out_of_reach(_, _) {
     not (@ohms_at(@line.ratios.high) <= target_ohms <= @ohms_at(@line.ratios.low))
@@ -111,6 +126,44 @@ pub fn Stackup.width_for(self, target_ohms: F64) -> Trace fails Refusal uses not
 
   width = @solve(target_ohms, @line.ratios)
   on_target(@impedance(width), target_ohms)
+}
+
+// Like `impedance`, but evaluates the formula outside its range too, and marks the result.
+pub restricted fn Stackup.extrapolate_impedance(self, width: F64) -> Trace fails Refusal {
+  weakens "The impedance may come from outside the formula's range, and be far from the truth."
+
+  claim never panics
+  claim if succeeds { identical(result.stackup, self) and result.width == width }
+  claim if succeeds { result.is_extrapolated }
+  claim if is_physical(self, width)
+      and is_computable(self, width)
+      and is_computable(self, @thickness) {
+    succeeds
+  }
+
+  check_positive(width, :width)
+  @check_physical()
+  @check_computable(width)
+  @check_computable(@thickness)
+  Trace { stackup: self, width, ohms: @ohms_at(width / @height), is_extrapolated: true }
+}
+
+// Like `width_for`, but searches outside the formula's range too, and marks the result.
+pub restricted fn Stackup.extrapolate_width_for(self, target_ohms: F64) -> Trace fails Refusal
+    uses Stackup.extrapolate_impedance {
+  weakens "The width may come from outside the formula's range, and miss the target on a real board."
+
+  claim terminates
+  claim never panics except [search_missed]
+  claim if succeeds { identical(result, @extrapolate_impedance(result.width)) }
+  claim if succeeds { result.is_extrapolated }
+  claim if succeeds { (result.ohms - target_ohms).abs() <= 0.1 }
+
+  check_positive(target_ohms, :target)
+  @check_physical()
+
+  width = @solve(target_ohms, computable_ratios)
+  on_target(@extrapolate_impedance(width), target_ohms)
 }
 
 // Returns the width for a target, among those that have these ratios to the height.
@@ -165,7 +218,7 @@ fn Bounds.has_ratio(self, ratio: F64) -> Bool {
 fn Stackup.ohms_at(self, ratio: F64) -> F64 { @formula(coarsened(ratio)) }
 
 // Rounds to about ten digits. Between one float and the next, a formula's own rounding outweighs
-// its slope, and could give the wider trace the higher impedance. Over these larger steps it can't.
+// its slope, and could give the wider trace the higher impedance. These steps are far larger.
 fn coarsened(ratio: F64) -> F64 { F64.from_bits(((ratio.bits() +% (1 << 19)) >> 20) <<% 20) }
 
 fn Stackup.formula<T: Elementary>(self, ratio: T) -> T {

@@ -157,3 +157,115 @@ test "a width that a float can't hold is refused" {
   height = each(5e-324, F64.max_value())
   expect Stackup { ..outer, height, thickness: height }.width_for(20.0) fails :not_computable
 }
+
+// Spreads the thickness and the permittivity over all that the opt-out takes.
+fn Board.anywhere(self) -> Stackup {
+  height = along(@height, 1e-6, 1e4)
+  thickness = height * along(@thickness, 1e-50, 1e50)
+  Stackup { line: @line, height, thickness, permittivity: along(@permittivity, 1.0, 1e12) }
+}
+
+test "the opt-out evaluates what's refused by default, and marks it" {
+  stackup = Stackup { ..each(outer, inner), permittivity: each(4.3, 500.0) }
+  trace = stackup.extrapolate_impedance(each(0.0002, 200.0))
+  expect stackup.impedance(trace.width) fails _
+  expect trace.is_extrapolated and trace.ohms > 0.0
+}
+
+test "a very wide microstrip tends to a pair of parallel plates" {
+  plates = 376.7303 / outer.permittivity.sqrt() / 1e6
+  expect outer.extrapolate_impedance(outer.height * 1e6).ohms.is_near(plates, plates * 1e-4)
+}
+
+test "in range, the opt-out gives the same impedance, but still marks it" (
+  board: Board,
+  share: Share,
+) {
+  stackup = board.in_range()
+  width = stackup.width_in_range(share)
+  expect stackup.extrapolate_impedance(width)
+    == Trace { ..stackup.impedance(width), is_extrapolated: true }
+}
+
+test "the mark is printed" {
+  expect "{outer.impedance(0.35)}" == "50.71 ohms"
+  expect "{outer.extrapolate_impedance(0.35)}" == "50.71 ohms (extrapolated)"
+}
+
+test "the opt-out still refuses what can't exist" {
+  bad = each(0.0, -0.0, -0.2, F64.nan(), F64.infinity())
+  expect outer.extrapolate_impedance(bad) fails :not_positive(:width)
+  expect outer.extrapolate_width_for(bad) fails :not_positive(:target)
+
+  (stackup, reason) = each(
+    (Stackup { ..outer, height: bad }, Refusal.not_positive(:height)),
+    (Stackup { ..outer, thickness: bad }, Refusal.not_positive(:thickness)),
+    (Stackup { ..outer, permittivity: bad }, Refusal.impossible_permittivity),
+  )
+  expect refusal(() => stackup.extrapolate_impedance(0.2)) == reason
+  expect refusal(() => stackup.extrapolate_width_for(50.0)) == reason
+}
+
+test "the opt-out refuses a width that floats can't compute with" {
+  expect outer.extrapolate_impedance(each(1e-60, 1e60)) fails :not_computable
+}
+
+test "the opt-out solves for a target that's out of reach in range" {
+  target = each(1.0, 200.0)
+  expect outer.width_for(target) fails :out_of_reach(_, _)
+  trace = outer.extrapolate_width_for(target)
+  expect trace.is_extrapolated
+  expect outer.extrapolate_impedance(trace.width).ohms.is_near(target, 1e-6)
+}
+
+// However narrow a stripline is, its thickness keeps its impedance down.
+expect inner.extrapolate_width_for(200.0) fails :out_of_reach(_, _)
+
+test "a hair-thin microstrip still has the higher impedance" {
+  expect outer.extrapolate_impedance(1e-30).ohms > outer.extrapolate_impedance(1e-6).ohms
+}
+
+test "an extrapolated impedance never rises with the width" (board: Board) {
+  for stackup in [board.in_range(), board.anywhere()] {
+    var previous = F64.max_value()
+    for step in 0..=200 {
+      ohms = stackup.extrapolate_impedance(stackup.height * along(step * 5, 1e-50, 1e50)).ohms
+      expect 0.0 < ohms <= previous
+      previous = ohms
+    }
+  }
+}
+
+test "the slightest widening never raises an extrapolated impedance" (board: Board, start: Share) {
+  for stackup in [board.in_range(), board.anywhere()] {
+    var width = stackup.height * along(start, 1e-49, 1e49), previous = F64.max_value()
+    for _ in 0..50 {
+      width *= 1.0 + 1e-10
+      ohms = stackup.extrapolate_impedance(width).ohms
+      expect ohms <= previous
+      previous = ohms
+    }
+  }
+}
+
+test "any extrapolated impedance can be solved for" (board: Board, share: Share) {
+  for stackup in [board.in_range(), board.anywhere()] {
+    target = stackup.extrapolate_impedance(stackup.height * along(share, 1e-50, 1e50)).ohms
+    expect stackup.extrapolate_width_for(target).ohms.is_near(target, 1e-5)
+  }
+}
+
+test "any floats at all get a refusal or a finite impedance" (stackup: Stackup, x: F64) {
+  for call in 0..4 {
+    trace = match call {
+      0 => stackup.impedance(x)
+      1 => stackup.width_for(x)
+      2 => stackup.extrapolate_impedance(x)
+      else => stackup.extrapolate_width_for(x)
+    } catch _ {
+      continue
+    }
+
+    expect 0.0 < trace.ohms < F64.infinity()
+  }
+}
