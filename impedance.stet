@@ -129,7 +129,8 @@ pub fn Stackup.width_for(self, target_ohms: F64) -> Trace fails Refusal uses not
 }
 
 // Like `impedance`, but evaluates the formula outside its range too, and marks the result.
-pub restricted fn Stackup.extrapolate_impedance(self, width: F64) -> Trace fails Refusal {
+pub restricted fn Stackup.extrapolate_impedance(self, width: F64) -> Trace fails Refusal
+    uses nothing {
   weakens "The impedance may come from outside the formula's range, and be far from the truth."
 
   claim never panics
@@ -141,16 +142,12 @@ pub restricted fn Stackup.extrapolate_impedance(self, width: F64) -> Trace fails
     succeeds
   }
 
-  check_positive(width, :width)
-  @check_physical()
-  @check_computable(width)
-  @check_computable(@thickness)
-  Trace { stackup: self, width, ohms: @ohms_at(width / @height), is_extrapolated: true }
+  @extrapolated(width)
 }
 
 // Like `width_for`, but searches outside the formula's range too, and marks the result.
 pub restricted fn Stackup.extrapolate_width_for(self, target_ohms: F64) -> Trace fails Refusal
-    uses Stackup.extrapolate_impedance {
+    uses nothing {
   weakens "The width may come from outside the formula's range, and miss the target on a real board."
 
   claim terminates
@@ -163,7 +160,17 @@ pub restricted fn Stackup.extrapolate_width_for(self, target_ohms: F64) -> Trace
   @check_physical()
 
   width = @solve(target_ohms, computable_ratios)
-  on_target(@extrapolate_impedance(width), target_ohms)
+  on_target(@extrapolated(width), target_ohms)
+}
+
+// Both opt-outs call this. If one called the other, users would have to grant the package that
+// call.
+fn Stackup.extrapolated(self, width: F64) -> Trace {
+  check_positive(width, :width)
+  @check_physical()
+  @check_computable(width)
+  @check_computable(@thickness)
+  Trace { stackup: self, width, ohms: @ohms_at(width / @height), is_extrapolated: true }
 }
 
 // Returns the width for a target, among those that have these ratios to the height.
