@@ -12,3 +12,12 @@
 4. I'm told that my target is out of reach when no width in range reaches it, and only then.
 5. A wider trace never has a higher impedance.
 6. A negative or zero dimension is refused, even by the opt-out.
+
+## Other rules
+- A target is within reach if it lies between the impedances of the widest and the narrowest trace in range. One just beyond is refused, even if the end's width would come within a tenth of an ohm.
+- A dimension or a target that's infinite or NaN is refused, as is a target that isn't above zero.
+- A permittivity below 1 is refused even by the opt-out, since no board has one.
+- Wheeler's formula has no upper permittivity of its own, but SPEC.md gives every formula a range, so stripline shares microstrip's.
+- A width or a thickness outside 10^-50 to 10^50 heights is refused as `not_computable`, even by the opt-out, which searches only those widths. So is a solved width that's too large or too small for a normal float.
+- The width-to-height ratio is rounded to about ten digits before it goes into a formula, so widths that are closer than that may have the same impedance.
+- Below an effective width of 10^-4 heights, an extrapolated microstrip's effective permittivity is held constant. The published fit would break rule 5 there.
