@@ -15,6 +15,22 @@ import extra/dual { Elementary }
 import ./formulas
 import ./search
 
+// The formulas check nothing, so a caller may only reach them by these four calls: two that check
+// the range, and two that a program can ban. Making a helper `pub` would open a way round both.
+claim never uses formulas.microstrip except [
+  Stackup.impedance,
+  Stackup.width_for,
+  Stackup.extrapolate_impedance,
+  Stackup.extrapolate_width_for,
+]
+
+claim never uses formulas.stripline except [
+  Stackup.impedance,
+  Stackup.width_for,
+  Stackup.extrapolate_impedance,
+  Stackup.extrapolate_width_for,
+]
+
 // The numbers from `low` to `high`, including both.
 pub data Bounds { low: F64, high: F64 }
 

@@ -1,0 +1,34 @@
+#!/bin/sh
+# Pins all that the package offers. Claims keep callers from the formulas except by four calls, but
+# they can't see a new function that wraps an opt-out, or a constant that a formula worked out.
+#
+# Before you add a line below, make sure that it gives no answer from outside a formula's range.
+set -e
+
+offered() {
+  # The files that Stet programs can import, or other languages call.
+  grep -rlE --include='*.stet' --exclude-dir=tmp --exclude-dir=out '^(pub module|export )' .
+  stet doc ./impedance.stet --quiet
+}
+
+offered=$(mktemp)
+trap 'rm -f "$offered"' EXIT
+offered > "$offered"
+
+diff -u - "$offered" <<'END'
+./impedance.stet
+impedance.stet
+pub data Bounds { low: F64, high: F64 }
+pub table Line | ratios: Bounds                    | permittivities: Bounds {
+pub data Stackup {
+pub type Trace {
+Trace is Shown
+pub type Input = width | height | thickness | target
+pub type Refusal =
+Refusal is Shown
+pub const tolerance_ohms = 0.1
+pub fn Stackup.impedance(self, width: F64) -> Trace fails Refusal
+pub fn Stackup.width_for(self, target_ohms: F64) -> Trace fails Refusal
+pub restricted fn Stackup.extrapolate_impedance(self, width: F64) -> Trace fails Refusal
+pub restricted fn Stackup.extrapolate_width_for(self, target_ohms: F64) -> Trace fails Refusal
+END
