@@ -62,6 +62,7 @@ pub type Trace {
 }
   claim is_physical(@stackup, @width)
   claim @is_extrapolated or is_in_range(@stackup, @width, 1e-14)
+  claim identical(@ohms, formula_ohms(@stackup, @width / @stackup.height))
 
 Trace is Shown {
   fn text(self) -> Text {
@@ -242,7 +243,32 @@ fn Stackup.ohms_at(self, ratio: F64) -> F64 { @formula(coarsened(ratio)) }
 
 // Rounds to about ten digits. Between one float and the next, a formula's own rounding outweighs
 // its slope, and could give the wider trace the higher impedance. These steps are far larger.
-fn coarsened(ratio: F64) -> F64 { F64.from_bits(((ratio.bits() +% (1 << 19)) >> 20) <<% 20) }
+fn coarsened(ratio: F64) -> F64 {
+  // It gives the nearest float whose last 20 bits are zero.
+  claim if ratio > 0.0 {
+    result.bits() % 1_048_576 == 0 and (Int(result.bits()) - Int(ratio.bits())).abs() <= 524_288
+  }
+
+  F64.from_bits(((ratio.bits() +% (1 << 19)) >> 20) <<% 20)
+}
+
+// This is the package's share of "a wider trace never has a higher impedance". The rest is that the
+// formulas fall from each rounded ratio to the next, which is only tested.
+pub proof fn rounding_keeps_widths_in_order(narrow: F64, wide: F64, height: F64) {
+  require 0.0 < narrow <= wide < F64.infinity(), 0.0 < height < F64.infinity()
+
+  claim coarsened(narrow / height) <= coarsened(wide / height)
+
+  prove 0.0 <= narrow / height <= wide / height
+
+  coarsening_keeps_order(narrow / height, wide / height)
+}
+
+proof fn coarsening_keeps_order(low: F64, high: F64) {
+  require 0.0 <= low <= high
+
+  claim coarsened(low) <= coarsened(high)
+}
 
 fn Stackup.formula<T: Elementary>(self, ratio: T) -> T {
   match @line {
@@ -272,4 +298,13 @@ spec fn is_in_range(stackup: Stackup, width: F64, slack: F64) -> Bool {
 
 spec fn is_computable(stackup: Stackup, length: F64) -> Bool {
   1e-50 <= length / stackup.height <= 1e50
+}
+
+// The impedance that the line's own formula gives at this ratio of width to height.
+spec fn formula_ohms(stackup: Stackup, ratio: F64) -> F64 {
+  thickness = stackup.thickness / stackup.height
+  match stackup.line {
+    :microstrip => formulas.microstrip(coarsened(ratio), thickness, stackup.permittivity)
+    :stripline => formulas.stripline(coarsened(ratio), thickness, stackup.permittivity)
+  }
 }
