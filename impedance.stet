@@ -115,6 +115,15 @@ pub fn Stackup.impedance(self, width: F64) -> Trace fails Refusal uses nothing {
     succeeds
   }
 
+  claim if fails refusal {
+    match refusal {
+      :ratio_out_of_range(ratio, valid) => is_ratio_outside(self, width, ratio, valid)
+      :permittivity_out_of_range(value, valid) => is_permittivity_too_high(self, value, valid)
+      :not_computable => not is_computable(self, @thickness)
+      else => names_a_bad_input(refusal, self, :width, width)
+    }
+  }
+
   check_positive(width, :width)
   @check_physical()
   @check_permittivity_range()
@@ -157,6 +166,13 @@ pub restricted fn Stackup.extrapolate_impedance(self, width: F64) -> Trace fails
       and is_computable(self, width)
       and is_computable(self, @thickness) {
     succeeds
+  }
+
+  claim if fails refusal {
+    match refusal {
+      :not_computable => not (is_computable(self, width) and is_computable(self, @thickness))
+      else => names_a_bad_input(refusal, self, :width, width)
+    }
   }
 
   @extrapolated(width)
@@ -279,20 +295,26 @@ fn Stackup.formula<T: Elementary>(self, ratio: T) -> T {
 
 // The claims' terms. They repeat the limits on purpose, so that a slip in the code can't move them.
 
-spec fn is_physical(stackup: Stackup, width: F64) -> Bool {
-  0.0 < width < F64.infinity()
-    and 0.0 < stackup.height < F64.infinity()
-    and 0.0 < stackup.thickness < F64.infinity()
+spec fn is_positive(value: F64) -> Bool { 0.0 < value < F64.infinity() }
+
+// `given` is the call's width or its target.
+spec fn is_physical(stackup: Stackup, given: F64) -> Bool {
+  is_positive(given)
+    and is_positive(stackup.height)
+    and is_positive(stackup.thickness)
     and 1.0 <= stackup.permittivity < F64.infinity()
 }
 
-spec fn is_in_range(stackup: Stackup, width: F64, slack: F64) -> Bool {
-  widest = match stackup.line {
-    :microstrip => 100.0
-    :stripline => 20.0
+spec fn valid_ratios(line: Line) -> Bounds {
+  match line {
+    :microstrip => Bounds { low: 0.01, high: 100.0 }
+    :stripline => Bounds { low: 0.01, high: 20.0 }
   }
+}
 
-  0.01 * (1.0 - slack) <= width / stackup.height <= widest * (1.0 + slack)
+spec fn is_in_range(stackup: Stackup, width: F64, slack: F64) -> Bool {
+  valid = valid_ratios(stackup.line)
+  valid.low * (1.0 - slack) <= width / stackup.height <= valid.high * (1.0 + slack)
     and 1.0 <= stackup.permittivity <= 128.0
 }
 
@@ -307,4 +329,27 @@ spec fn formula_ohms(stackup: Stackup, ratio: F64) -> F64 {
     :microstrip => formulas.microstrip(coarsened(ratio), thickness, stackup.permittivity)
     :stripline => formulas.stripline(coarsened(ratio), thickness, stackup.permittivity)
   }
+}
+
+// True if the refusal is about an input that no board could have, and names the right one.
+spec fn names_a_bad_input(refusal: Refusal, stackup: Stackup, name: Input, given: F64) -> Bool {
+  match refusal {
+    :not_positive(:height) => not is_positive(stackup.height)
+    :not_positive(:thickness) => not is_positive(stackup.thickness)
+    :not_positive(input) => input == name and not is_positive(given)
+    :impossible_permittivity => not (1.0 <= stackup.permittivity < F64.infinity())
+    else => false
+  }
+}
+
+spec fn is_permittivity_too_high(stackup: Stackup, reported: F64, valid: Bounds) -> Bool {
+  reported == stackup.permittivity
+    and reported > 128.0
+    and valid == Bounds { low: 1.0, high: 128.0 }
+}
+
+spec fn is_ratio_outside(stackup: Stackup, width: F64, reported: F64, valid: Bounds) -> Bool {
+  reported == width / stackup.height
+    and valid == valid_ratios(stackup.line)
+    and not (valid.low <= reported <= valid.high)
 }

@@ -84,6 +84,10 @@ test "a refusal says what's wrong" {
     == "the width-to-height ratio is 25, but the formula is valid from 0.01 to 20"
   expect message(() => Stackup { ..outer, permittivity: 200.0 }.impedance(0.2))
     == "the permittivity is 200, but the formula is valid from 1 to 128"
+  expect message(() => Stackup { ..outer, permittivity: 0.5 }.impedance(0.2))
+    == "the permittivity has to be a finite number, and at least 1"
+  expect message(() => Stackup { ..outer, thickness: 1e300 }.impedance(0.2))
+    == "the lengths are too extreme to compute with"
 }
 
 test "impedance falls across the whole range" (board: Board) {
