@@ -142,8 +142,25 @@ pub fn Stackup.width_for(self, target_ohms: F64) -> Trace fails Refusal uses not
   claim if succeeds { identical(result, @impedance(result.width)) }
   claim if succeeds { not result.is_extrapolated }
   claim if succeeds { (result.ohms - target_ohms).abs() <= 0.1 }
-  claim if fails :out_of_reach(_, _) {
-    not (@ohms_at(@line.ratios.high) <= target_ohms <= @ohms_at(@line.ratios.low))
+
+  spec reach = reach_of(self, valid_ratios(@line))
+  spec is_searchable =
+    is_physical(self, target_ohms) and @permittivity <= 128.0 and is_computable(self, @thickness)
+
+  // The prover only follows rounding in floats of moderate size, so other heights are tested.
+  spec is_height_moderate = 1e-50 <= @height <= 1e50
+
+  claim if is_searchable and is_within(target_ohms, reach) and is_height_moderate { succeeds }
+  claim if is_searchable and not is_within(target_ohms, reach) { fails :out_of_reach(_, _) }
+  claim if fails refusal {
+    match refusal {
+      :out_of_reach(target, reachable) =>
+        target == target_ohms and identical(reachable, reach) and not is_within(target, reach)
+      :permittivity_out_of_range(value, valid) => is_permittivity_too_high(self, value, valid)
+      :not_computable => not (is_computable(self, @thickness) and is_height_moderate)
+      :ratio_out_of_range(_, _) => not is_height_moderate
+      else => names_a_bad_input(refusal, self, :target, target_ohms)
+    }
   }
 
   check_positive(target_ohms, :target)
@@ -208,18 +225,40 @@ fn Stackup.extrapolated(self, width: F64) -> Trace {
 
 // Returns the width for a target, among those that have these ratios to the height.
 fn Stackup.solve(self, target_ohms: F64, ratios: Bounds) -> F64 {
+  claim if ratios == valid_ratios(@line) and 1e-50 <= @height <= 1e50 {
+    if succeeds { @line.ratios.has_ratio(result / @height) }
+      and if fails :not_computable { not is_computable(self, @thickness) }
+  }
+
   @check_computable(@thickness)
   reachable = Bounds { low: @ohms_at(ratios.high), high: @ohms_at(ratios.low) }
   if not reachable.has(target_ohms) { fail Refusal.out_of_reach(target_ohms, reachable) }
 
-  width = @height * search.crossing(ratio => @formula(ratio), target_ohms, ratios.low, ratios.high)
+  found = search.crossing(ratio => @formula(ratio), target_ohms, ratios.low, ratios.high)
+  width = @height * found
+  proof a_ratio_in_range_survives_scaling(@height, found, @line)
 
   // Below the smallest normal float, a width has too few digits to stand for the ratio.
   if not (F64.smallest_normal() <= width <= F64.max_value()) { fail Refusal.not_computable }
   width
 }
 
-// The search isn't proved, so each of its answers is put back through the formula and checked.
+// A solved ratio is multiplied by the height and later divided by it, and both of those round.
+proof fn a_ratio_in_range_survives_scaling(height: F64, ratio: F64, line: Line) {
+  claim if 1e-50 <= height <= 1e50 and is_within(ratio, valid_ratios(line)) {
+    F64.smallest_normal() <= height * ratio <= F64.max_value()
+      and line.ratios.has_ratio(height * ratio / height)
+  }
+
+  if 1e-50 <= height <= 1e50 and is_within(ratio, valid_ratios(line)) {
+    prove 0.01 <= ratio <= 100.0
+    prove 1e-53 <= height * ratio <= 1e53
+    prove 0.01 * (1.0 - 1e-15) <= height * ratio / height <= 100.0 * (1.0 + 1e-15)
+    if ratio <= 20.0 { prove height * ratio / height <= 20.0 * (1.0 + 1e-15) }
+  }
+}
+
+// The search isn't proved to converge, so each answer is put back through the formula and checked.
 fn on_target(trace: Trace, target_ohms: F64) -> Trace {
   if not trace.ohms.is_near(target_ohms, tolerance_ohms) { search_missed() }
   trace
@@ -331,6 +370,13 @@ spec fn formula_ohms(stackup: Stackup, ratio: F64) -> F64 {
   }
 }
 
+// The impedances from that of the widest of these ratios to that of the narrowest.
+spec fn reach_of(stackup: Stackup, ratios: Bounds) -> Bounds {
+  Bounds { low: formula_ohms(stackup, ratios.high), high: formula_ohms(stackup, ratios.low) }
+}
+
+spec fn is_within(value: F64, bounds: Bounds) -> Bool { bounds.low <= value <= bounds.high }
+
 // True if the refusal is about an input that no board could have, and names the right one.
 spec fn names_a_bad_input(refusal: Refusal, stackup: Stackup, name: Input, given: F64) -> Bool {
   match refusal {
@@ -351,5 +397,5 @@ spec fn is_permittivity_too_high(stackup: Stackup, reported: F64, valid: Bounds)
 spec fn is_ratio_outside(stackup: Stackup, width: F64, reported: F64, valid: Bounds) -> Bool {
   reported == width / stackup.height
     and valid == valid_ratios(stackup.line)
-    and not (valid.low <= reported <= valid.high)
+    and not is_within(reported, valid)
 }

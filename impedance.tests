@@ -53,6 +53,8 @@ test "the ends of the range are in it, however the division rounds" {
     narrow = stackup.impedance(F64.from_decimal(microns, -5))
     wide = stackup.impedance(F64.from_decimal(microns * widest, -3))
     expect narrow.ohms > wide.ohms
+    expect_round_trip(stackup, narrow.ohms)
+    expect_round_trip(stackup, wide.ohms)
   }
 }
 
@@ -160,6 +162,39 @@ test "solving refuses what the forward formula does" {
 test "a width that a float can't hold is refused" {
   height = each(5e-324, F64.max_value())
   expect Stackup { ..outer, height, thickness: height }.width_for(20.0) fails :not_computable
+}
+
+// The claims say when solving succeeds only for moderate heights. This covers every power of ten.
+fn expect_solved_at_any_height(ratio: F64, solve: fn(Stackup, F64) -> Trace fails Refusal) {
+  unit = Stackup { ..each(outer, inner), height: 1.0, thickness: 1.0 }
+  target = unit.extrapolate_impedance(ratio).ohms
+  unit_width = solve(unit, target).width
+  for exponent in -323..=308 {
+    height = F64.from_decimal(1, exponent)
+    stackup = Stackup { ..unit, height, thickness: height }
+    if F64.smallest_normal() <= height * unit_width < F64.infinity() {
+      expect solve(stackup, target).ohms.is_near(target, 1e-5)
+    } else {
+      expect solve(stackup, target) fails :not_computable
+    }
+  }
+}
+
+test "at any height, a target within reach is solved if a normal float can hold its width" {
+  expect_solved_at_any_height(each(0.01, 0.7, 20.0), (stackup, ohms) => stackup.width_for(ohms))
+}
+
+test "every whole number of ohms is solved, unless it's beyond the ends of the range" {
+  stackup = Stackup { ..each(outer, inner), permittivity: each(1.0, 4.3, 128.0) }
+  high = stackup.impedance(stackup.width_in_range(0)).ohms
+  low = stackup.impedance(stackup.width_in_range(1000)).ohms
+  for ohms in 1..=500 {
+    if low <= F64(ohms) <= high {
+      expect_round_trip(stackup, F64(ohms))
+    } else {
+      expect stackup.width_for(F64(ohms)) fails :out_of_reach(_, _)
+    }
+  }
 }
 
 // Spreads the thickness and the permittivity over all that the opt-out takes.

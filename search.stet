@@ -12,8 +12,12 @@ const relative_tolerance = 1e-10
 // Returns an x from `start` to `end` where `curve` meets the target, or the nearer end if there's
 // none. The ends, the curve and the target must be positive, and the curve must never rise.
 pub fn crossing(curve: fn(Dual<F64, 1>) -> Dual<F64, 1>, target: F64, start: F64, end: F64) -> F64 {
+  claim if 0.0 < start <= end { start <= result <= end }
+
   var low = start, high = end, x = geometric_mean(start, end)
   for step in 0..newton_steps + halving_steps {
+    invariant if 0.0 < start <= end { start <= low <= x <= high <= end }
+
     y = curve(Dual { v: x, d: [1.0] })
     excess = (y.v / target).ln()
     if excess.abs() <= relative_tolerance { break }
@@ -29,4 +33,5 @@ pub fn crossing(curve: fn(Dual<F64, 1>) -> Dual<F64, 1>, target: F64, start: F64
   x
 }
 
-fn geometric_mean(low: F64, high: F64) -> F64 { (low * high).sqrt() }
+// The clamp keeps it between the two, whatever their product rounds or overflows to.
+fn geometric_mean(low: F64, high: F64) -> F64 { (low * high).sqrt().clamp(low, high) }
