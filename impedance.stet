@@ -206,6 +206,23 @@ pub restricted fn Stackup.extrapolate_width_for(self, target_ohms: F64) -> Trace
   claim if succeeds { result.is_extrapolated }
   claim if succeeds { (result.ohms - target_ohms).abs() <= 0.1 }
 
+  spec reach = reach_of(self, Bounds { low: 1e-50, high: 1e50 })
+  spec is_searchable = is_physical(self, target_ohms) and is_computable(self, @thickness)
+
+  // The widths span far more than in `width_for`, which leaves the prover less room for the height.
+  spec is_height_moderate = 1e-6 <= @height <= 1e9
+
+  claim if is_searchable and is_within(target_ohms, reach) and is_height_moderate { succeeds }
+  claim if is_searchable and not is_within(target_ohms, reach) { fails :out_of_reach(_, _) }
+  claim if fails refusal {
+    match refusal {
+      :out_of_reach(target, reachable) =>
+        target == target_ohms and identical(reachable, reach) and not is_within(target, reach)
+      :not_computable => not (is_computable(self, @thickness) and is_height_moderate)
+      else => names_a_bad_input(refusal, self, :target, target_ohms)
+    }
+  }
+
   check_positive(target_ohms, :target)
   @check_physical()
 
@@ -230,6 +247,11 @@ fn Stackup.solve(self, target_ohms: F64, ratios: Bounds) -> F64 {
       and if fails :not_computable { not is_computable(self, @thickness) }
   }
 
+  claim if ratios == computable_ratios and 1e-6 <= @height <= 1e9 {
+    if succeeds { computable_ratios.has_ratio(result / @height) }
+      and if fails :not_computable { not is_computable(self, @thickness) }
+  }
+
   @check_computable(@thickness)
   reachable = Bounds { low: @ohms_at(ratios.high), high: @ohms_at(ratios.low) }
   if not reachable.has(target_ohms) { fail Refusal.out_of_reach(target_ohms, reachable) }
@@ -237,6 +259,7 @@ fn Stackup.solve(self, target_ohms: F64, ratios: Bounds) -> F64 {
   found = search.crossing(ratio => @formula(ratio), target_ohms, ratios.low, ratios.high)
   width = @height * found
   proof a_ratio_in_range_survives_scaling(@height, found, @line)
+  proof a_computable_ratio_survives_scaling(@height, found)
 
   // Below the smallest normal float, a width has too few digits to stand for the ratio.
   if not (F64.smallest_normal() <= width <= F64.max_value()) { fail Refusal.not_computable }
@@ -255,6 +278,19 @@ proof fn a_ratio_in_range_survives_scaling(height: F64, ratio: F64, line: Line) 
     prove 1e-53 <= height * ratio <= 1e53
     prove 0.01 * (1.0 - 1e-15) <= height * ratio / height <= 100.0 * (1.0 + 1e-15)
     if ratio <= 20.0 { prove height * ratio / height <= 20.0 * (1.0 + 1e-15) }
+  }
+}
+
+proof fn a_computable_ratio_survives_scaling(height: F64, ratio: F64) {
+  claim if 1e-6 <= height <= 1e9 and 1e-50 <= ratio <= 1e50 {
+    F64.smallest_normal() <= height * ratio <= F64.max_value()
+      and computable_ratios.has_ratio(height * ratio / height)
+  }
+
+  if 1e-6 <= height <= 1e9 and 1e-50 <= ratio <= 1e50 {
+    prove 1e-57 <= height * ratio <= 1e60
+    prove ratio * 0.9999999999999994 <= height * ratio / height <= ratio * 1.0000000000000007
+    prove 1e-50 * (1.0 - 1e-15) <= height * ratio / height <= 1e50 * (1.0 + 1e-15)
   }
 }
 

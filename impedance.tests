@@ -257,6 +257,31 @@ test "the opt-out solves for a target that's out of reach in range" {
   expect outer.extrapolate_impedance(trace.width).ohms.is_near(target, 1e-6)
 }
 
+test "at any height, the opt-out solves a target if a normal float can hold its width" {
+  expect_solved_at_any_height(
+    each(1e-5, 0.7, 1e50),
+    (stackup, ohms) => stackup.extrapolate_width_for(ohms),
+  )
+}
+
+test "the opt-out's reach ends exactly at the narrowest and the widest computable trace" (
+  board: Board,
+) {
+  for stackup in [board.in_range(), board.anywhere()] {
+    high = stackup.extrapolate_impedance(stackup.height * 1e-50).ohms
+    low = stackup.extrapolate_impedance(stackup.height * 1e50).ohms
+    expect 0.0 < low < high < F64.infinity()
+    for target in [low, high] {
+      expect stackup.extrapolate_width_for(target).ohms.is_near(target, target * 1e-9)
+    }
+
+    for target in [high.nextafter(F64.infinity()), low.nextafter(0.0)] {
+      expect refusal(() => stackup.extrapolate_width_for(target))
+        == :out_of_reach(target, Bounds { low, high })
+    }
+  }
+}
+
 // However narrow a stripline is, its thickness keeps its impedance down.
 expect inner.extrapolate_width_for(200.0) fails :out_of_reach(_, _)
 
