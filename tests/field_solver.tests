@@ -138,3 +138,13 @@ test "stripline agrees with the field solver across its range" {
   solved = solved_stripline(width, thickness, permittivity)
   expect formulas.stripline(width, thickness, permittivity).is_near(solved, solved * 0.015)
 }
+
+// These cross the width of 1e-4, below which the effective permittivity is held.
+test "below its range, microstrip stays within 1% of the field solver" {
+  set_time_limit(120s)
+  width = each(1e-3, 1e-4, 1e-5, 1e-7)
+  thickness = width * each(0.001, 1.0)
+  permittivity = each(1.0, 4.3, 10.0)
+  solved = solved_microstrip(width, thickness, permittivity)
+  expect formulas.microstrip(width, thickness, permittivity).is_near(solved, solved * 0.01)
+}
