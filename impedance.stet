@@ -62,6 +62,8 @@ pub type Trace {
 }
   claim is_physical(@stackup, @width)
   claim @is_extrapolated or is_in_range(@stackup, @width, 1e-14)
+  claim is_computable(@stackup, @width, 1e-14)
+    and is_computable(@stackup, @stackup.thickness, 1e-14)
   claim identical(@ohms, formula_ohms(@stackup, @width / @stackup.height))
 
 Trace is Shown {
@@ -111,7 +113,7 @@ pub fn Stackup.impedance(self, width: F64) -> Trace fails Refusal uses nothing {
   claim if succeeds { not result.is_extrapolated }
   claim if is_physical(self, width)
       and is_in_range(self, width, 0.0)
-      and is_computable(self, @thickness) {
+      and is_computable(self, @thickness, 0.0) {
     succeeds
   }
 
@@ -119,7 +121,7 @@ pub fn Stackup.impedance(self, width: F64) -> Trace fails Refusal uses nothing {
     match refusal {
       :ratio_out_of_range(ratio, valid) => is_ratio_outside(self, width, ratio, valid)
       :permittivity_out_of_range(value, valid) => is_permittivity_too_high(self, value, valid)
-      :not_computable => not is_computable(self, @thickness)
+      :not_computable => not is_computable(self, @thickness, 0.0)
       else => names_a_bad_input(refusal, self, :width, width)
     }
   }
@@ -144,8 +146,9 @@ pub fn Stackup.width_for(self, target_ohms: F64) -> Trace fails Refusal uses not
   claim if succeeds { (result.ohms - target_ohms).abs() <= 0.1 }
 
   spec reach = reach_of(self, valid_ratios(@line))
-  spec is_searchable =
-    is_physical(self, target_ohms) and @permittivity <= 128.0 and is_computable(self, @thickness)
+  spec is_searchable = is_physical(self, target_ohms)
+    and @permittivity <= 128.0
+    and is_computable(self, @thickness, 0.0)
 
   // The prover only follows rounding in floats of moderate size, so other heights are tested.
   spec is_height_moderate = 1e-50 <= @height <= 1e50
@@ -157,7 +160,7 @@ pub fn Stackup.width_for(self, target_ohms: F64) -> Trace fails Refusal uses not
       :out_of_reach(target, reachable) =>
         target == target_ohms and identical(reachable, reach) and not is_within(target, reach)
       :permittivity_out_of_range(value, valid) => is_permittivity_too_high(self, value, valid)
-      :not_computable => not (is_computable(self, @thickness) and is_height_moderate)
+      :not_computable => not (is_computable(self, @thickness, 0.0) and is_height_moderate)
       :ratio_out_of_range(_, _) => not is_height_moderate
       else => names_a_bad_input(refusal, self, :target, target_ohms)
     }
@@ -180,14 +183,15 @@ pub restricted fn Stackup.extrapolate_impedance(self, width: F64) -> Trace fails
   claim if succeeds { identical(result.stackup, self) and result.width == width }
   claim if succeeds { result.is_extrapolated }
   claim if is_physical(self, width)
-      and is_computable(self, width)
-      and is_computable(self, @thickness) {
+      and is_computable(self, width, 0.0)
+      and is_computable(self, @thickness, 0.0) {
     succeeds
   }
 
   claim if fails refusal {
     match refusal {
-      :not_computable => not (is_computable(self, width) and is_computable(self, @thickness))
+      :not_computable =>
+        not (is_computable(self, width, 0.0) and is_computable(self, @thickness, 0.0))
       else => names_a_bad_input(refusal, self, :width, width)
     }
   }
@@ -207,7 +211,7 @@ pub restricted fn Stackup.extrapolate_width_for(self, target_ohms: F64) -> Trace
   claim if succeeds { (result.ohms - target_ohms).abs() <= 0.1 }
 
   spec reach = reach_of(self, Bounds { low: 1e-50, high: 1e50 })
-  spec is_searchable = is_physical(self, target_ohms) and is_computable(self, @thickness)
+  spec is_searchable = is_physical(self, target_ohms) and is_computable(self, @thickness, 0.0)
 
   // The widths span far more than in `width_for`, which leaves the prover less room for the height.
   spec is_height_moderate = 1e-6 <= @height <= 1e9
@@ -218,7 +222,7 @@ pub restricted fn Stackup.extrapolate_width_for(self, target_ohms: F64) -> Trace
     match refusal {
       :out_of_reach(target, reachable) =>
         target == target_ohms and identical(reachable, reach) and not is_within(target, reach)
-      :not_computable => not (is_computable(self, @thickness) and is_height_moderate)
+      :not_computable => not (is_computable(self, @thickness, 0.0) and is_height_moderate)
       else => names_a_bad_input(refusal, self, :target, target_ohms)
     }
   }
@@ -244,12 +248,12 @@ fn Stackup.extrapolated(self, width: F64) -> Trace {
 fn Stackup.solve(self, target_ohms: F64, ratios: Bounds) -> F64 {
   claim if ratios == valid_ratios(@line) and 1e-50 <= @height <= 1e50 {
     if succeeds { @line.ratios.has_ratio(result / @height) }
-      and if fails :not_computable { not is_computable(self, @thickness) }
+      and if fails :not_computable { not is_computable(self, @thickness, 0.0) }
   }
 
   claim if ratios == computable_ratios and 1e-6 <= @height <= 1e9 {
     if succeeds { computable_ratios.has_ratio(result / @height) }
-      and if fails :not_computable { not is_computable(self, @thickness) }
+      and if fails :not_computable { not is_computable(self, @thickness, 0.0) }
   }
 
   @check_computable(@thickness)
@@ -393,8 +397,8 @@ spec fn is_in_range(stackup: Stackup, width: F64, slack: F64) -> Bool {
     and 1.0 <= stackup.permittivity <= 128.0
 }
 
-spec fn is_computable(stackup: Stackup, length: F64) -> Bool {
-  1e-50 <= length / stackup.height <= 1e50
+spec fn is_computable(stackup: Stackup, length: F64, slack: F64) -> Bool {
+  1e-50 * (1.0 - slack) <= length / stackup.height <= 1e50 * (1.0 + slack)
 }
 
 // The impedance that the line's own formula gives at this ratio of width to height.

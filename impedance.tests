@@ -76,8 +76,12 @@ test "a permittivity that no material has is refused" {
   expect Stackup { ..outer, permittivity }.impedance(0.2) fails :impossible_permittivity
 }
 
-test "a thickness that floats can't compute with is refused" {
-  expect Stackup { ..inner, thickness: each(1e-300, 1e300) }.impedance(0.2) fails :not_computable
+test "a thickness that floats can't compute with is refused, even by the opt-out" {
+  stackup = Stackup { ..each(outer, inner), thickness: each(1e-300, 1.99e-51, 2.01e49, 1e300) }
+  expect stackup.impedance(0.2) fails :not_computable
+  expect stackup.width_for(50.0) fails :not_computable
+  expect stackup.extrapolate_impedance(0.2) fails :not_computable
+  expect stackup.extrapolate_width_for(50.0) fails :not_computable
 }
 
 test "a refusal says what's wrong" {
@@ -246,7 +250,7 @@ test "the opt-out still refuses what can't exist" {
 }
 
 test "the opt-out refuses a width that floats can't compute with" {
-  expect outer.extrapolate_impedance(each(1e-60, 1e60)) fails :not_computable
+  expect outer.extrapolate_impedance(each(1e-60, 1.99e-51, 2.01e49, 1e60)) fails :not_computable
 }
 
 test "the opt-out solves for a target that's out of reach in range" {
