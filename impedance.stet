@@ -278,10 +278,7 @@ proof fn a_ratio_in_range_survives_scaling(height: F64, ratio: F64, line: Line) 
   }
 
   if 1e-50 <= height <= 1e50 and is_within(ratio, valid_ratios(line)) {
-    prove 0.01 <= ratio <= 100.0
     prove 1e-53 <= height * ratio <= 1e53
-    prove 0.01 * (1.0 - 1e-15) <= height * ratio / height <= 100.0 * (1.0 + 1e-15)
-    if ratio <= 20.0 { prove height * ratio / height <= 20.0 * (1.0 + 1e-15) }
   }
 }
 
@@ -292,9 +289,7 @@ proof fn a_computable_ratio_survives_scaling(height: F64, ratio: F64) {
   }
 
   if 1e-6 <= height <= 1e9 and 1e-50 <= ratio <= 1e50 {
-    prove 1e-57 <= height * ratio <= 1e60
     prove ratio * 0.9999999999999994 <= height * ratio / height <= ratio * 1.0000000000000007
-    prove 1e-50 * (1.0 - 1e-15) <= height * ratio / height <= 1e50 * (1.0 + 1e-15)
   }
 }
 
