@@ -4,6 +4,7 @@
 - **Should very thick copper be refused?** SPEC.md bounds a formula by width-to-height ratio and permittivity alone, so thickness has no range. But the formulas lose accuracy once the copper is thicker than the trace is wide, or than the dielectric is high. A microstrip with a width of 0.01 heights and a thickness of 0.35 comes out 20% too high on FR-4, and isn't marked. A third bound would refuse those.
 - **What is "the dielectric height and thickness"?** It's taken as the dielectric's height and the copper's thickness, which are the two that the formulas need. So a thickness of zero is refused, like any other dimension.
 - **Is an opt-out's answer marked when its inputs were in range after all?** It is, since SPEC.md ties the mark to the use of the opt-out.
+- **Should an opt-out's refusal be marked too?** When `extrapolate_width_for` says `out_of_reach`, the impedances that it reports are extrapolated, and "in range" in its message means 10^-50 to 10^50 heights. A refusal isn't taken to be an answer, so it has no mark.
 
 ## Rules that must always hold
 1. An answer that isn't marked as extrapolated comes from a formula whose range contains my inputs.

@@ -50,16 +50,27 @@ To ban just these two, write this line instead:
 
 ## What's proved
 
-- A result that isn't marked as extrapolated has a ratio and a permittivity in its line's range. The ratio may be past an end by a part in 10^14, which allows for rounding.
-- The opt-outs mark every result, and the other two calls mark none.
-- No result has a dimension that's zero, negative, infinite or NaN.
-- `impedance` answers for the width and the stackup that it was given, and never panics. It accepts all finite, positive dimensions that are in range, with a thickness from 10^-50 to 10^50 heights.
-- Both ways of solving for a width always end.
+Of every result:
+- Its impedance is what its own line's formula gives for its width and stackup, with the width-to-height ratio rounded to about ten digits.
+- If it isn't marked as extrapolated, its ratio and permittivity are in its line's range. The opt-outs mark every result, and the other two calls mark none.
+- It has no dimension that's zero, negative, infinite or NaN, and its width and thickness are from 10^-50 to 10^50 heights.
+
+A ratio there may be past an end by a part in 10^14, which allows for rounding.
+
+Of the calls:
+- `impedance` and `extrapolate_impedance` answer for the width and the stackup that they were given, and never panic. Each refuses only for a reason that's true, so it accepts every valid input.
+- A target is within reach if it lies between the impedances of the widest and the narrowest trace that the call may use. Given valid inputs, `width_for` and `extrapolate_width_for` refuse a target beyond that as `out_of_reach`, with those two impedances. They never say that of a target within reach.
+- They refuse only for a reason that's true, and so never refuse a target within reach on a valid stackup. **That's proved for heights from 10^-50 to 10^50, or from 10^-6 to 10^9 for the opt-out,** in whatever unit you use.
+- Both always end, and can only panic at the check below.
+- Rounding never gives the wider of two traces the smaller ratio.
+
+**Checked by the compiler:** every public function reaches the formulas only through those four calls.
 
 **Checked on every call:** a solved width is put back through the forward formula, and has to give the target within 0.1 ohm. A miss would be a bug, and would panic.
 
 **Only tested:**
-- The formulas' values, against the exact solution for a thin stripline and a field solver in tests/.
-- That a wider trace never has a higher impedance, even when it's extrapolated or only one float wider.
-- That a width is found for every target within reach, and that the rest are refused.
-- That a program's limits can ban the opt-outs.
+- The formulas' values. They're compared with the exact solution for a thin stripline, with a field solver in tests/, and to twelve digits with a second transcription of the equations. The last covers widths far outside the ranges, and the field solver covers microstrip down to 10^-7 heights.
+- That the formulas fall as the ratio grows, so that a wider trace never has a higher impedance, even when it's extrapolated or only one float wider. That's also why no width in range has an impedance beyond those of the two ends.
+- That the search never misses a target within reach, so that the check above never panics.
+- That at other heights, a target within reach is refused only if a normal float can't hold its width.
+- That a program's limits can ban the opt-outs, and that the package offers nothing else, such as a wrapper round one. test/interface.sh lists all that's public.
