@@ -235,6 +235,12 @@ test "the mark is printed" {
   expect "{outer.extrapolate_impedance(0.35)}" == "50.71 ohms (extrapolated)"
 }
 
+// In range, this stackup's impedance stops at 93.69 ohms.
+test "the opt-out's reach is marked, and isn't said to be in range" {
+  expect message(() => inner.extrapolate_width_for(200.0)).ends_with("95.49 (extrapolated)")
+  expect not message(() => inner.extrapolate_width_for(200.0)).contains("in range")
+}
+
 test "the opt-out still refuses what can't exist" {
   bad = each(0.0, -0.0, -0.2, F64.nan(), F64.infinity())
   expect outer.extrapolate_impedance(bad) fails :not_positive(:width)
