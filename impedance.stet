@@ -83,7 +83,8 @@ pub type Refusal =
   | ratio_out_of_range(ratio: F64, valid: Bounds)
   | permittivity_out_of_range(permittivity: F64, valid: Bounds)
   // None of the widths that the call may use has the target impedance. They have `reachable` ohms.
-  | out_of_reach(target: F64, reachable: Bounds)
+  // Those are marked as extrapolated if they came from the opt-out, just as a Trace is.
+  | out_of_reach(target: F64, reachable: Bounds, is_extrapolated: Bool)
   // The lengths are too extreme for 64-bit floats.
   | not_computable
 
@@ -94,7 +95,7 @@ Refusal is Shown {
       :impossible_permittivity => "the permittivity has to be a finite number, and at least 1"
       :ratio_out_of_range(ratio, valid) => "the width-to-height ratio is {ratio}, but the formula is valid from {valid.low} to {valid.high}"
       :permittivity_out_of_range(permittivity, valid) => "the permittivity is {permittivity}, but the formula is valid from {valid.low} to {valid.high}"
-      :out_of_reach(target, reachable) => "no width in range gives {target} ohms, only about {reachable.low.to_fixed(2)} to {reachable.high.to_fixed(2)}"
+      :out_of_reach(target, reachable, _) => "no width in range gives {target} ohms, only about {reachable.low.to_fixed(2)} to {reachable.high.to_fixed(2)}"
       :not_computable => "the lengths are too extreme to compute with"
     }
   }
@@ -143,6 +144,7 @@ pub fn Stackup.width_for(self, target_ohms: F64) -> Trace fails Refusal uses not
   claim never panics except [search_missed]
   claim if succeeds { identical(result, @impedance(result.width)) }
   claim if succeeds { not result.is_extrapolated }
+  claim if fails :out_of_reach(_, _, is_extrapolated) { not is_extrapolated }
   claim if succeeds { (result.ohms - target_ohms).abs() <= 0.1 }
 
   spec reach = reach_of(self, valid_ratios(@line))
@@ -154,10 +156,10 @@ pub fn Stackup.width_for(self, target_ohms: F64) -> Trace fails Refusal uses not
   spec is_height_moderate = 1e-50 <= @height <= 1e50
 
   claim if is_searchable and is_within(target_ohms, reach) and is_height_moderate { succeeds }
-  claim if is_searchable and not is_within(target_ohms, reach) { fails :out_of_reach(_, _) }
+  claim if is_searchable and not is_within(target_ohms, reach) { fails :out_of_reach(_, _, _) }
   claim if fails refusal {
     match refusal {
-      :out_of_reach(target, reachable) =>
+      :out_of_reach(target, reachable, _) =>
         target == target_ohms and identical(reachable, reach) and not is_within(target, reach)
       :permittivity_out_of_range(value, valid) => is_permittivity_too_high(self, value, valid)
       :not_computable => not (is_computable(self, @thickness, 0.0) and is_height_moderate)
@@ -208,6 +210,7 @@ pub restricted fn Stackup.extrapolate_width_for(self, target_ohms: F64) -> Trace
   claim never panics except [search_missed]
   claim if succeeds { identical(result, @extrapolate_impedance(result.width)) }
   claim if succeeds { result.is_extrapolated }
+  claim if fails :out_of_reach(_, _, is_extrapolated) { is_extrapolated }
   claim if succeeds { (result.ohms - target_ohms).abs() <= 0.1 }
 
   spec reach = reach_of(self, Bounds { low: 1e-50, high: 1e50 })
@@ -217,10 +220,10 @@ pub restricted fn Stackup.extrapolate_width_for(self, target_ohms: F64) -> Trace
   spec is_height_moderate = 1e-6 <= @height <= 1e9
 
   claim if is_searchable and is_within(target_ohms, reach) and is_height_moderate { succeeds }
-  claim if is_searchable and not is_within(target_ohms, reach) { fails :out_of_reach(_, _) }
+  claim if is_searchable and not is_within(target_ohms, reach) { fails :out_of_reach(_, _, _) }
   claim if fails refusal {
     match refusal {
-      :out_of_reach(target, reachable) =>
+      :out_of_reach(target, reachable, _) =>
         target == target_ohms and identical(reachable, reach) and not is_within(target, reach)
       :not_computable => not (is_computable(self, @thickness, 0.0) and is_height_moderate)
       else => names_a_bad_input(refusal, self, :target, target_ohms)
@@ -258,7 +261,7 @@ fn Stackup.solve(self, target_ohms: F64, ratios: Bounds) -> F64 {
 
   @check_computable(@thickness)
   reachable = Bounds { low: @ohms_at(ratios.high), high: @ohms_at(ratios.low) }
-  if not reachable.has(target_ohms) { fail Refusal.out_of_reach(target_ohms, reachable) }
+  if not reachable.has(target_ohms) { fail Refusal.out_of_reach(target_ohms, reachable, false) }
 
   found = search.crossing(ratio => @formula(ratio), target_ohms, ratios.low, ratios.high)
   width = @height * found

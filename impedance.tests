@@ -143,7 +143,8 @@ test "the reach ends exactly at the narrowest and the widest trace" (board: Boar
   expect_round_trip(stackup, low)
 
   for target in [high.nextafter(F64.infinity()), low.nextafter(0.0), 1e300, 1e-300] {
-    expect refusal(() => stackup.width_for(target)) == :out_of_reach(target, Bounds { low, high })
+    expect refusal(() => stackup.width_for(target))
+      == :out_of_reach(target, Bounds { low, high }, false)
   }
 }
 
@@ -196,7 +197,7 @@ test "every whole number of ohms is solved, unless it's beyond the ends of the r
     if low <= F64(ohms) <= high {
       expect_round_trip(stackup, F64(ohms))
     } else {
-      expect stackup.width_for(F64(ohms)) fails :out_of_reach(_, _)
+      expect stackup.width_for(F64(ohms)) fails :out_of_reach(_, _, _)
     }
   }
 }
@@ -235,6 +236,21 @@ test "the mark is printed" {
   expect "{outer.extrapolate_impedance(0.35)}" == "50.71 ohms (extrapolated)"
 }
 
+test "every impedance that an opt-out prints is marked, and no other is" (
+  board: Board,
+  share: Share,
+) {
+  stackup = board.in_range()
+  width = stackup.width_in_range(share)
+  expect not "{stackup.impedance(width)}".contains("extrapolated")
+  expect "{stackup.extrapolate_impedance(width)}".ends_with(" (extrapolated)")
+
+  for target in [1e-300, 1e300] {
+    expect not message(() => stackup.width_for(target)).contains("extrapolated")
+    expect message(() => stackup.extrapolate_width_for(target)).ends_with(" (extrapolated)")
+  }
+}
+
 // In range, this stackup's impedance stops at 93.69 ohms.
 test "the opt-out's reach is marked, and isn't said to be in range" {
   expect message(() => inner.extrapolate_width_for(200.0)).ends_with("95.49 (extrapolated)")
@@ -261,7 +277,7 @@ test "the opt-out refuses a width that floats can't compute with" {
 
 test "the opt-out solves for a target that's out of reach in range" {
   target = each(1.0, 200.0)
-  expect outer.width_for(target) fails :out_of_reach(_, _)
+  expect outer.width_for(target) fails :out_of_reach(_, _, _)
   trace = outer.extrapolate_width_for(target)
   expect trace.is_extrapolated
   expect outer.extrapolate_impedance(trace.width).ohms.is_near(target, 1e-6)
@@ -287,13 +303,13 @@ test "the opt-out's reach ends exactly at the narrowest and the widest computabl
 
     for target in [high.nextafter(F64.infinity()), low.nextafter(0.0)] {
       expect refusal(() => stackup.extrapolate_width_for(target))
-        == :out_of_reach(target, Bounds { low, high })
+        == :out_of_reach(target, Bounds { low, high }, true)
     }
   }
 }
 
 // However narrow a stripline is, its thickness keeps its impedance down.
-expect inner.extrapolate_width_for(200.0) fails :out_of_reach(_, _)
+expect inner.extrapolate_width_for(200.0) fails :out_of_reach(_, _, _)
 
 test "a hair-thin microstrip still has the higher impedance" {
   expect outer.extrapolate_impedance(1e-30).ohms > outer.extrapolate_impedance(1e-6).ohms
