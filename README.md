@@ -37,7 +37,7 @@ At points across these ranges, the formulas are within 1.5% of a field solver. F
 
 ## The opt-out
 
-`board.extrapolate_impedance(width)` and `board.extrapolate_width_for(ohms)` ignore the ranges, for quick exploration. Their results have `is_extrapolated` set, and print as `200.00 ohms (extrapolated)`. They still refuse a dimension that's zero or negative.
+`board.extrapolate_impedance(width)` and `board.extrapolate_width_for(ohms)` ignore the ranges, for quick exploration. Their results have `is_extrapolated` set, and print as `200.00 ohms (extrapolated)`. The impedances in an `out_of_reach` refusal are marked in the same way. Both calls still refuse a dimension that's zero or negative.
 
 A fabrication check bans both in its package.stet, and then doesn't build if it calls one:
 
@@ -59,7 +59,7 @@ A ratio there may be past an end by a part in 10^14, which allows for rounding.
 
 Of the calls:
 - `impedance` and `extrapolate_impedance` answer for the width and the stackup that they were given, and never panic. Each refuses only for a reason that's true, so it accepts every valid input.
-- A target is within reach if it lies between the impedances of the widest and the narrowest trace that the call may use. Given valid inputs, `width_for` and `extrapolate_width_for` refuse a target beyond that as `out_of_reach`, with those two impedances. They never say that of a target within reach.
+- A target is within reach if it lies between the impedances of the widest and the narrowest trace that the call may use. Given valid inputs, `width_for` and `extrapolate_width_for` refuse a target beyond that as `out_of_reach`, with those two impedances, which are marked just when the call is the opt-out. They never say that of a target within reach.
 - They refuse only for a reason that's true, and so never refuse a target within reach on a valid stackup. **That's proved for heights from 10^-50 to 10^50, or from 10^-6 to 10^9 for the opt-out,** in whatever unit you use.
 - Both always end, and can only panic at the check below.
 - Rounding never gives the wider of two traces the smaller ratio.

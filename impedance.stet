@@ -67,10 +67,11 @@ pub type Trace {
   claim identical(@ohms, formula_ohms(@stackup, @width / @stackup.height))
 
 Trace is Shown {
-  fn text(self) -> Text {
-    mark = if @is_extrapolated { " (extrapolated)" } else { "" }
-    "{@ohms.to_fixed(2)} ohms{mark}"
-  }
+  fn text(self) -> Text { "{@ohms.to_fixed(2)} ohms{mark(@is_extrapolated)}" }
+}
+
+fn mark(is_extrapolated: Bool) -> Str {
+  if is_extrapolated { " (extrapolated)" } else { "" }
 }
 
 pub type Input = width | height | thickness | target
@@ -95,7 +96,11 @@ Refusal is Shown {
       :impossible_permittivity => "the permittivity has to be a finite number, and at least 1"
       :ratio_out_of_range(ratio, valid) => "the width-to-height ratio is {ratio}, but the formula is valid from {valid.low} to {valid.high}"
       :permittivity_out_of_range(permittivity, valid) => "the permittivity is {permittivity}, but the formula is valid from {valid.low} to {valid.high}"
-      :out_of_reach(target, reachable, _) => "no width in range gives {target} ohms, only about {reachable.low.to_fixed(2)} to {reachable.high.to_fixed(2)}"
+      :out_of_reach(target, reachable, is_extrapolated) => {
+        widths = if is_extrapolated { "computable width" } else { "width in range" }
+        ohms = "{reachable.low.to_fixed(2)} to {reachable.high.to_fixed(2)}"
+        "no {widths} gives {target} ohms, only about {ohms}{mark(is_extrapolated)}"
+      }
       :not_computable => "the lengths are too extreme to compute with"
     }
   }
@@ -172,7 +177,7 @@ pub fn Stackup.width_for(self, target_ohms: F64) -> Trace fails Refusal uses not
   @check_physical()
   @check_permittivity_range()
 
-  width = @solve(target_ohms, @line.ratios)
+  width = @solve(target_ohms, @line.ratios, is_extrapolated: false)
   on_target(@impedance(width), target_ohms)
 }
 
@@ -233,7 +238,7 @@ pub restricted fn Stackup.extrapolate_width_for(self, target_ohms: F64) -> Trace
   check_positive(target_ohms, :target)
   @check_physical()
 
-  width = @solve(target_ohms, computable_ratios)
+  width = @solve(target_ohms, computable_ratios, is_extrapolated: true)
   on_target(@extrapolated(width), target_ohms)
 }
 
@@ -248,7 +253,7 @@ fn Stackup.extrapolated(self, width: F64) -> Trace {
 }
 
 // Returns the width for a target, among those that have these ratios to the height.
-fn Stackup.solve(self, target_ohms: F64, ratios: Bounds) -> F64 {
+fn Stackup.solve(self, target_ohms: F64, ratios: Bounds, is_extrapolated: Bool) -> F64 {
   claim if ratios == valid_ratios(@line) and 1e-50 <= @height <= 1e50 {
     if succeeds { @line.ratios.has_ratio(result / @height) }
       and if fails :not_computable { not is_computable(self, @thickness, 0.0) }
@@ -261,7 +266,9 @@ fn Stackup.solve(self, target_ohms: F64, ratios: Bounds) -> F64 {
 
   @check_computable(@thickness)
   reachable = Bounds { low: @ohms_at(ratios.high), high: @ohms_at(ratios.low) }
-  if not reachable.has(target_ohms) { fail Refusal.out_of_reach(target_ohms, reachable, false) }
+  if not reachable.has(target_ohms) {
+    fail Refusal.out_of_reach(target_ohms, reachable, is_extrapolated)
+  }
 
   found = search.crossing(ratio => @formula(ratio), target_ohms, ratios.low, ratios.high)
   width = @height * found
