@@ -153,6 +153,12 @@ test "a target out of reach is told what can be reached" {
     == "no width in range gives 200 ohms, only about 4.32 to 93.69"
 }
 
+// The widest trace has a little over 1.76 ohms.
+test "a target just out of reach isn't told that it can be reached" {
+  expect message(() => outer.width_for(1.76))
+    == "no width in range gives 1.76 ohms, only about 1.77 to 169.57"
+}
+
 test "solving refuses what the forward formula does" {
   bad = each(0.0, -50.0, F64.nan(), F64.infinity())
   expect outer.width_for(bad) fails :not_positive(:target)
