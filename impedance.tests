@@ -351,6 +351,28 @@ test "any extrapolated impedance can be solved for" (board: Board, share: Share)
   }
 }
 
+// Reads the two ends out of a refusal's message, as its user would, and asks for each.
+fn expect_printed_reach_is_solved(solve: fn(F64) -> Trace fails Refusal) {
+  text = message(() => solve(1e300))
+  reach = text.cut_text("only about ").1 else panic("the message has no reach")
+  [low, "to", high, ..] = reach.words().list() else panic("the reach doesn't have two ends")
+  for end in [low, high] {
+    target = end.to_float() else panic("an end isn't a number")
+    expect solve(target).ohms.is_near(target, 1e-5)
+  }
+}
+
+test "the impedances that a refusal offers can be solved for" (board: Board) {
+  stackup = board.in_range()
+  expect_printed_reach_is_solved(ohms => stackup.width_for(ohms))
+  expect_printed_reach_is_solved(ohms => stackup.extrapolate_width_for(ohms))
+
+  // These include reaches that are narrower than a hundredth of an ohm.
+  extreme = board.anywhere()
+  expect_printed_reach_is_solved(ohms => Stackup { ..extreme, permittivity: 4.3 }.width_for(ohms))
+  expect_printed_reach_is_solved(ohms => extreme.extrapolate_width_for(ohms))
+}
+
 test "any floats at all get a refusal or a finite impedance" (stackup: Stackup, x: F64) {
   for call in 0..4 {
     trace = match call {
