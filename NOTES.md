@@ -21,3 +21,4 @@
 - A width or a thickness outside 10^-50 to 10^50 heights is refused as `not_computable`, even by the opt-out, which searches only those widths. So is a solved width that's too large or too small for a normal float.
 - The width-to-height ratio is rounded to about ten digits before it goes into a formula, so widths that are closer than that may have the same impedance.
 - Below an effective width of 10^-4 heights, an extrapolated microstrip's effective permittivity is held constant. The published fit would break rule 5 there.
+- An `out_of_reach` message rounds its two impedances inward to hundredths, so both can be solved for. If they're too close for that, it prints all their digits.

@@ -15,7 +15,7 @@ fn main() {
   Console.print(board.width_for(50.0).width.to_fixed(3))  // 0.359
 
   _ = board.width_for(200.0) catch e {
-    Console.print("{e}")  // no width in range gives 200 ohms, only about 1.76 to 169.57
+    Console.print("{e}")  // no width in range gives 200 ohms, only about 1.77 to 169.57
   }
 }
 ```

@@ -98,8 +98,8 @@ Refusal is Shown {
       :permittivity_out_of_range(permittivity, valid) => "the permittivity is {permittivity}, but the formula is valid from {valid.low} to {valid.high}"
       :out_of_reach(target, reachable, is_extrapolated) => {
         widths = if is_extrapolated { "computable width" } else { "width in range" }
-        ohms = "{reachable.low.to_fixed(2)} to {reachable.high.to_fixed(2)}"
-        "no {widths} gives {target} ohms, only about {ohms}{mark(is_extrapolated)}"
+        Bounds { low, high } = reachable.rounded_inward()
+        "no {widths} gives {target} ohms, only about {low} to {high}{mark(is_extrapolated)}"
       }
       :not_computable => "the lengths are too extreme to compute with"
     }
@@ -333,6 +333,14 @@ fn Stackup.check_computable(self, length: F64) {
 }
 
 fn Bounds.has(self, value: F64) -> Bool { @low <= value <= @high }
+
+// Rounds to hundredths, so that whoever reads an end and asks for it isn't refused. Bounds that are
+// too close for that keep all their digits.
+fn Bounds.rounded_inward(self) -> Bounds {
+  low = (@low * 100.0).ceil() / 100.0
+  high = (@high * 100.0).floor() / 100.0
+  if @low <= low < high <= @high { Bounds { low, high } } else { self }
+}
 
 // Allows for the rounding of a division. In floats, 0.0007 / 0.07 is a little less than 0.01.
 fn Bounds.has_ratio(self, ratio: F64) -> Bool {

@@ -150,7 +150,7 @@ test "the reach ends exactly at the narrowest and the widest trace" (board: Boar
 
 test "a target out of reach is told what can be reached" {
   expect message(() => inner.width_for(200.0))
-    == "no width in range gives 200 ohms, only about 4.32 to 93.69"
+    == "no width in range gives 200 ohms, only about 4.33 to 93.69"
 }
 
 // The widest trace has a little over 1.76 ohms.
