@@ -86,6 +86,11 @@ test "a thickness that floats can't compute with is refused, even by the opt-out
 
 test "a refusal says what's wrong" {
   expect message(() => outer.impedance(0.0)) == "the width has to be a finite number above zero"
+  expect message(() => outer.width_for(0.0)) == "the target has to be a finite number above zero"
+  expect message(() => Stackup { ..outer, height: 0.0 }.impedance(0.2))
+    == "the height has to be a finite number above zero"
+  expect message(() => Stackup { ..outer, thickness: 0.0 }.impedance(0.2))
+    == "the thickness has to be a finite number above zero"
   expect message(() => inner.impedance(5.0))
     == "the width-to-height ratio is 25, but the formula is valid from 0.01 to 20"
   expect message(() => Stackup { ..outer, permittivity: 200.0 }.impedance(0.2))
@@ -208,7 +213,7 @@ test "every whole number of ohms is solved, unless it's beyond the ends of the r
   }
 }
 
-// Spreads the thickness and the permittivity over all that the opt-out takes.
+// Spreads the thickness over all that the opt-out takes, and the permittivity up to 1e12.
 fn Board.anywhere(self) -> Stackup {
   height = along(@height, 1e-6, 1e4)
   thickness = height * along(@thickness, 1e-50, 1e50)
@@ -348,6 +353,38 @@ test "any extrapolated impedance can be solved for" (board: Board, share: Share)
   for stackup in [board.in_range(), board.anywhere()] {
     target = stackup.extrapolate_impedance(stackup.height * along(share, 1e-50, 1e50)).ohms
     expect stackup.extrapolate_width_for(target).ohms.is_near(target, 1e-5)
+  }
+}
+
+test "up to the largest permittivity, impedance never rises with the width and can be solved for" (
+  board: Board,
+) {
+  permittivity = along(board.permittivity, 1e12, F64.max_value())
+  stackup = Stackup { ..board.anywhere(), permittivity }
+  var previous = F64.max_value()
+  for step in 0..=20 {
+    ohms = stackup.extrapolate_impedance(stackup.height * along(step * 50, 1e-50, 1e50)).ohms
+    expect 0.0 < ohms <= previous
+    previous = ohms
+
+    // These impedances are so small that any width would be within a tenth of an ohm.
+    expect stackup.extrapolate_width_for(ohms).ohms.is_near(ohms, ohms * 1e-9)
+  }
+}
+
+// A stripline that's far narrower than it's thick has an impedance that hardly changes, so rounding
+// the ratio doesn't keep it in order. Each step here moves the effective width by about one float.
+test "where a stripline's curve is flat, its impedance still never rises" (
+  thickness: Share,
+  start: Share,
+) {
+  stackup = Stackup { ..inner, thickness: inner.height * along(thickness, 1e-3, 1e14) }
+  var width = stackup.thickness * along(start, 1e-17, 1e-6), previous = F64.max_value()
+  for _ in 0..200 {
+    width += stackup.thickness * 1e-16
+    ohms = stackup.extrapolate_impedance(width).ohms
+    expect ohms <= previous
+    previous = ohms
   }
 }
 
