@@ -1,9 +1,10 @@
 # Notes
 
 ## Open questions
-- **Should very thick copper be refused?** SPEC.md bounds a formula by width-to-height ratio and permittivity alone, so thickness has no range. But the formulas lose accuracy once the copper is thicker than the trace is wide, or than the dielectric is high. A microstrip with a width of 0.01 heights and a thickness of 0.35 comes out 20% too high on FR-4, and isn't marked. A third bound would refuse those.
+- **Should very thick copper be refused?** SPEC.md bounds a formula by width-to-height ratio and permittivity alone, so thickness has no range. But the formulas lose accuracy once the copper is thicker than the trace is wide, or than the dielectric is high. On FR-4, a microstrip that's 0.01 heights wide comes out 11% too high at a thickness of 0.175 heights, 20% at 0.35 and 43% at 1. Giving README.md's 35 microns of copper as `35.0`, with the other lengths in millimeters, makes a 0.15 mm stripline 2.3 ohms where the field solver has 11.8. None of those is marked. A third bound would refuse them, but SPEC.md's ranges would then no longer say what's accepted. Requiring copper no thicker than the width or the height would also refuse good answers, such as a width of 1.5 heights with a thickness of 1.4, which is within 1.5%.
 - **What is "the dielectric height and thickness"?** It's taken as the dielectric's height and the copper's thickness, which are the two that the formulas need. So a thickness of zero is refused, like any other dimension.
 - **Is an opt-out's answer marked when its inputs were in range after all?** It is, since SPEC.md ties the mark to the use of the opt-out.
+- **Can someone compare the formulas with the two papers?** They and their ranges were written and reviewed from memory. The field solver agrees with them, but it wouldn't show a slip in a last digit.
 
 ## Rules that must always hold
 1. An answer that isn't marked as extrapolated comes from a formula whose range contains my inputs.

@@ -33,7 +33,7 @@ Each call returns a `Trace`, with its `width`, `ohms`, `stackup` and `is_extrapo
 
 In code, these are `line.ratios` and `line.permittivities`.
 
-At points across these ranges, the formulas are within 1.5% of a field solver. For microstrip that's up to a permittivity of 10, and it's 3.5% at 128. **Those figures are for copper that's no thicker than the trace is wide or the dielectric is high.** Thicker copper isn't refused, and can be off by 20% or more. Frequency, loss, solder mask and neighboring traces aren't modeled.
+At points across these ranges, the formulas are within 1.5% of a field solver. For microstrip that's up to a permittivity of 10, and it's 3.5% at 128. **Those figures are for copper that's no thicker than the trace is wide or the dielectric is high.** Thicker copper isn't refused or marked, and can be off by 40% or more. That includes the narrowest traces on an ordinary board: the 169.57 ohms above is 11% too high. Frequency, loss, solder mask and neighboring traces aren't modeled.
 
 ## The opt-out
 
@@ -57,7 +57,7 @@ Of every result:
 
 A ratio there may be past an end by a part in 10^14, which allows for rounding.
 
-Of the calls:
+Of the calls, where inputs only count as valid if the width and the thickness are within those limits too:
 - `impedance` and `extrapolate_impedance` answer for the width and the stackup that they were given, and never panic. Each refuses only for a reason that's true, so it accepts every valid input.
 - A target is within reach if it lies between the impedances of the widest and the narrowest trace that the call may use. Given valid inputs, `width_for` and `extrapolate_width_for` refuse a target beyond that as `out_of_reach`, with those two impedances, which are marked just when the call is the opt-out. They never say that of a target within reach.
 - They refuse only for a reason that's true, and so never refuse a target within reach on a valid stackup. **That's proved for heights from 10^-50 to 10^50, or from 10^-6 to 10^9 for the opt-out,** in whatever unit you use.
@@ -69,8 +69,9 @@ Of the calls:
 **Checked on every call:** a solved width is put back through the forward formula, and has to give the target within 0.1 ohm. A miss would be a bug, and would panic.
 
 **Only tested:**
-- The formulas' values. They're compared with the exact solution for a thin stripline, with a field solver in tests/, and to twelve digits with a second transcription of the equations. The last covers widths far outside the ranges, and the field solver covers microstrip down to 10^-7 heights.
+- The formulas' values, even that they're finite and above zero. They're compared with the exact solution for a thin stripline, with a field solver in tests/, and to twelve digits with a second transcription of the equations. The last covers widths far outside the ranges, and the field solver covers microstrip down to 10^-7 heights.
 - That the formulas fall as the ratio grows, so that a wider trace never has a higher impedance, even when it's extrapolated or only one float wider. That's also why no width in range has an impedance beyond those of the two ends.
 - That the search never misses a target within reach, so that the check above never panics.
-- That at other heights, a target within reach is refused only if a normal float can't hold its width.
+- That at other heights, a target within reach is refused only if a normal float can't hold the width that the search finds.
+- The printed text: that it shows the mark, and that the impedances which a refusal offers can be solved for.
 - That a program's limits can ban the opt-outs, and that the package offers nothing else, such as a wrapper round one. test/interface.sh lists all that's public.
