@@ -35,10 +35,10 @@ claim never uses formulas.stripline except [
 pub data Bounds { low: F64, high: F64 }
 
 // Each kind of line has one formula, which is valid for these ratios of width to height and these
-// permittivities.
-pub table Line | ratios: Bounds                    | permittivities: Bounds {
-  microstrip   | Bounds { low: 0.01, high: 100.0 } | Bounds { low: 1.0, high: 128.0 }
-  stripline    | Bounds { low: 0.01, high: 20.0 }  | Bounds { low: 1.0, high: 128.0 }
+// permittivities, with copper up to `max_thickness_ratio` times the height.
+pub table Line | ratios: Bounds                    | permittivities: Bounds           | max_thickness_ratio: F64 {
+  microstrip   | Bounds { low: 0.01, high: 100.0 } | Bounds { low: 1.0, high: 128.0 } | 2.0
+  stripline    | Bounds { low: 0.01, high: 20.0 }  | Bounds { low: 1.0, high: 128.0 } | 2.0
 }
 
 // Everything about a trace but its width.
@@ -83,6 +83,8 @@ pub type Refusal =
   | impossible_permittivity
   | ratio_out_of_range(ratio: F64, valid: Bounds)
   | permittivity_out_of_range(permittivity: F64, valid: Bounds)
+  // The `length` is too small for the copper, and allows a thickness of `allowed` at most.
+  | too_thick(length: Input, thickness: F64, allowed: F64)
   // None of the widths that the call may use has the target impedance. They have `reachable` ohms.
   // Those are marked as extrapolated if they came from the opt-out, just as a Trace is.
   | out_of_reach(target: F64, reachable: Bounds, is_extrapolated: Bool)
@@ -96,6 +98,7 @@ Refusal is Shown {
       :impossible_permittivity => "the permittivity has to be a finite number, and at least 1"
       :ratio_out_of_range(ratio, valid) => "the width-to-height ratio is {ratio}, but the formula is valid from {valid.low} to {valid.high}"
       :permittivity_out_of_range(permittivity, valid) => "the permittivity is {permittivity}, but the formula is valid from {valid.low} to {valid.high}"
+      :too_thick(length, thickness, allowed) => "the {length.name} is too small for the copper: the thickness is {thickness}, and the {length.name} allows {allowed}"
       :out_of_reach(target, reachable, is_extrapolated) => {
         widths = if is_extrapolated { "computable width" } else { "width in range" }
         Bounds { low, high } = reachable.rounded_inward()
@@ -112,6 +115,10 @@ pub const tolerance_ohms = 0.1
 // A length's ratio to the height. The formulas take fourth powers, which overflow not far beyond.
 const computable_ratios = Bounds { low: 1e-50, high: 1e50 }
 
+// How far past a bound a length may be, as a share of it. In floats, 0.0007 / 0.07 is a little less
+// than 0.01.
+const rounding_allowance = 1e-15
+
 // Returns the trace of this width, with its characteristic impedance.
 pub fn Stackup.impedance(self, width: F64) -> Trace fails Refusal uses nothing {
   claim never panics
@@ -127,6 +134,7 @@ pub fn Stackup.impedance(self, width: F64) -> Trace fails Refusal uses nothing {
     match refusal {
       :ratio_out_of_range(ratio, valid) => is_ratio_outside(self, width, ratio, valid)
       :permittivity_out_of_range(value, valid) => is_permittivity_too_high(self, value, valid)
+      :too_thick(:height, thickness, allowed) => is_too_thick(self, @height, thickness, allowed)
       :not_computable => not is_computable(self, @thickness, 0.0)
       else => names_a_bad_input(refusal, self, :width, width)
     }
@@ -138,6 +146,7 @@ pub fn Stackup.impedance(self, width: F64) -> Trace fails Refusal uses nothing {
 
   ratio = width / @height
   if not @line.ratios.has_ratio(ratio) { fail Refusal.ratio_out_of_range(ratio, @line.ratios) }
+  @check_thickness(@height, :height)
   @check_computable(@thickness)
   Trace { stackup: self, width, ohms: @ohms_at(ratio), is_extrapolated: false }
 }
@@ -155,6 +164,7 @@ pub fn Stackup.width_for(self, target_ohms: F64) -> Trace fails Refusal uses not
   spec reach = reach_of(self, valid_ratios(@line))
   spec is_searchable = is_physical(self, target_ohms)
     and @permittivity <= 128.0
+    and is_thin_enough(self, @height, 0.0)
     and is_computable(self, @thickness, 0.0)
 
   // The prover only follows rounding in floats of moderate size, so other heights are tested.
@@ -167,6 +177,7 @@ pub fn Stackup.width_for(self, target_ohms: F64) -> Trace fails Refusal uses not
       :out_of_reach(target, reachable, _) =>
         target == target_ohms and identical(reachable, reach) and not is_within(target, reach)
       :permittivity_out_of_range(value, valid) => is_permittivity_too_high(self, value, valid)
+      :too_thick(:height, thickness, allowed) => is_too_thick(self, @height, thickness, allowed)
       :not_computable => not (is_computable(self, @thickness, 0.0) and is_height_moderate)
       :ratio_out_of_range(_, _) => not is_height_moderate
       else => names_a_bad_input(refusal, self, :target, target_ohms)
@@ -176,6 +187,7 @@ pub fn Stackup.width_for(self, target_ohms: F64) -> Trace fails Refusal uses not
   check_positive(target_ohms, :target)
   @check_physical()
   @check_permittivity_range()
+  @check_thickness(@height, :height)
 
   width = @solve(target_ohms, @line.ratios, is_extrapolated: false)
   on_target(@impedance(width), target_ohms)
@@ -328,6 +340,13 @@ fn Stackup.check_permittivity_range(self) {
   if not valid.has(@permittivity) { fail Refusal.permittivity_out_of_range(@permittivity, valid) }
 }
 
+fn Stackup.check_thickness(self, length: F64, input: Input) {
+  allowed = @line.max_thickness_ratio * length
+  if @thickness * (1.0 - rounding_allowance) > allowed {
+    fail Refusal.too_thick(input, @thickness, allowed)
+  }
+}
+
 fn Stackup.check_computable(self, length: F64) {
   if not computable_ratios.has_ratio(length / @height) { fail Refusal.not_computable }
 }
@@ -342,9 +361,8 @@ fn Bounds.rounded_inward(self) -> Bounds {
   if @low <= low < high <= @high { Bounds { low, high } } else { self }
 }
 
-// Allows for the rounding of a division. In floats, 0.0007 / 0.07 is a little less than 0.01.
 fn Bounds.has_ratio(self, ratio: F64) -> Bool {
-  @low * (1.0 - 1e-15) <= ratio <= @high * (1.0 + 1e-15)
+  @low * (1.0 - rounding_allowance) <= ratio <= @high * (1.0 + rounding_allowance)
 }
 
 fn Stackup.ohms_at(self, ratio: F64) -> F64 { @formula(coarsened(ratio)) }
@@ -408,6 +426,11 @@ spec fn is_in_range(stackup: Stackup, width: F64, slack: F64) -> Bool {
   valid = valid_ratios(stackup.line)
   valid.low * (1.0 - slack) <= width / stackup.height <= valid.high * (1.0 + slack)
     and 1.0 <= stackup.permittivity <= 128.0
+    and is_thin_enough(stackup, stackup.height, slack)
+}
+
+spec fn is_thin_enough(stackup: Stackup, length: F64, slack: F64) -> Bool {
+  stackup.thickness * (1.0 - slack) <= 2.0 * length
 }
 
 spec fn is_computable(stackup: Stackup, length: F64, slack: F64) -> Bool {
@@ -445,6 +468,10 @@ spec fn is_permittivity_too_high(stackup: Stackup, reported: F64, valid: Bounds)
   reported == stackup.permittivity
     and reported > 128.0
     and valid == Bounds { low: 1.0, high: 128.0 }
+}
+
+spec fn is_too_thick(stackup: Stackup, length: F64, reported: F64, allowed: F64) -> Bool {
+  reported == stackup.thickness and allowed == 2.0 * length and reported > allowed
 }
 
 spec fn is_ratio_outside(stackup: Stackup, width: F64, reported: F64, valid: Bounds) -> Bool {

@@ -12,8 +12,14 @@ data Board { line: Line, height: Share, thickness: Share, permittivity: Share }
 
 fn Board.in_range(self) -> Stackup {
   height = along(@height, 1e-6, 1e4)
-  thickness = height * along(@thickness, 1e-6, 1e3)
+  thickness = height * along(@thickness, 1e-6, 2.0)
   Stackup { line: @line, height, thickness, permittivity: along(@permittivity, 1.0, 128.0) }
+}
+
+// The same, but with copper that may be far too thick.
+fn Board.maybe_too_thick(self) -> Stackup {
+  stackup = @in_range()
+  Stackup { ..stackup, thickness: stackup.height * along(@thickness, 1e-6, 1e3) }
 }
 
 fn Stackup.width_in_range(self, share: Share) -> F64 {
@@ -49,13 +55,66 @@ test "the ends of the range are in it, however the division rounds" {
   (line, widest) = each((Line.microstrip, 100), (Line.stripline, 20))
   permittivity = each(1.0, 128.0)
   for microns in 1..=2000 {
-    stackup = Stackup { ..outer, line, height: F64.from_decimal(microns, -3), permittivity }
+    height = F64.from_decimal(microns, -3)
+    stackup = Stackup { line, height, thickness: min(0.035, 2.0 * height), permittivity }
     narrow = stackup.impedance(F64.from_decimal(microns, -5))
     wide = stackup.impedance(F64.from_decimal(microns * widest, -3))
     expect narrow.ohms > wide.ohms
     expect_round_trip(stackup, narrow.ohms)
     expect_round_trip(stackup, wide.ohms)
   }
+}
+
+expect Line.all.all(line => line.max_thickness_ratio == 2.0)
+
+test "copper in microns, beside a height in millimeters, is refused except by the opt-out" {
+  stackup = Stackup { ..outer, thickness: 35.0 }
+  expect refusal(() => stackup.impedance(0.35)) == :too_thick(:height, 35.0, 0.4)
+  expect message(() => stackup.impedance(0.35))
+    == "the height is too small for the copper: the thickness is 35, and the height allows 0.4"
+  expect "{stackup.extrapolate_impedance(0.35)}" == "31.19 ohms (extrapolated)"
+
+  for target in [30.0, 1e-300, 1e300] {
+    expect refusal(() => stackup.width_for(target)) == :too_thick(:height, 35.0, 0.4)
+  }
+}
+
+test "the copper may be twice as thick as the dielectric is high, and no more" {
+  flex = Stackup { line: :stripline, height: 0.025, thickness: 0.05, permittivity: 3.4 }
+  expect "{flex.impedance(0.05)}" == "24.40 ohms"
+  expect refusal(() => Stackup { ..flex, thickness: 0.051 }.impedance(0.05))
+    == :too_thick(:height, 0.051, 0.05)
+}
+
+test "a flex board still gets its width" {
+  flex = Stackup { line: :microstrip, height: 0.025, thickness: 0.035, permittivity: 3.4 }
+  trace = flex.width_for(50.0)
+  expect trace.width.to_fixed(4) == "0.0407" and not trace.is_extrapolated
+}
+
+test "the height allows for rounding in the thickness, and for no more" (board: Board) {
+  stackup = board.in_range()
+  allowed = 2.0 * stackup.height
+  rounded = Stackup { ..stackup, thickness: allowed * (1.0 + 5e-16) }
+  expect_round_trip(rounded, rounded.impedance(allowed).ohms)
+
+  beyond = Stackup { ..stackup, thickness: allowed * (1.0 + 2e-15) }
+  expect refusal(() => beyond.impedance(allowed)) == :too_thick(:height, beyond.thickness, allowed)
+  expect refusal(() => beyond.width_for(50.0)) == :too_thick(:height, beyond.thickness, allowed)
+}
+
+test "bad inputs, the permittivity and the ratio are checked before the copper" {
+  thick = Stackup { ..each(outer, inner), thickness: 35.0 }
+  expect thick.impedance(0.0) fails :not_positive(:width)
+  expect thick.width_for(0.0) fails :not_positive(:target)
+  expect thick.impedance(each(0.001, 25.0)) fails :ratio_out_of_range(_, _)
+
+  (permittivity, reason) = each(
+    (0.5, Refusal.impossible_permittivity),
+    (200.0, Refusal.permittivity_out_of_range(200.0, Bounds { low: 1.0, high: 128.0 })),
+  )
+  expect refusal(() => Stackup { ..thick, permittivity }.impedance(0.35)) == reason
+  expect refusal(() => Stackup { ..thick, permittivity }.width_for(50.0)) == reason
 }
 
 test "a dimension has to be a finite number above zero" {
@@ -77,9 +136,15 @@ test "a permittivity that no material has is refused" {
 }
 
 test "a thickness that floats can't compute with is refused, even by the opt-out" {
-  stackup = Stackup { ..each(outer, inner), thickness: each(1e-300, 1.99e-51, 2.01e49, 1e300) }
-  expect stackup.impedance(0.2) fails :not_computable
-  expect stackup.width_for(50.0) fails :not_computable
+  (thickness, reason) = each(
+    (1e-300, Refusal.not_computable),
+    (1.99e-51, Refusal.not_computable),
+    (2.01e49, Refusal.too_thick(:height, 2.01e49, 0.4)),
+    (1e300, Refusal.too_thick(:height, 1e300, 0.4)),
+  )
+  stackup = Stackup { ..each(outer, inner), thickness }
+  expect refusal(() => stackup.impedance(0.2)) == reason
+  expect refusal(() => stackup.width_for(50.0)) == reason
   expect stackup.extrapolate_impedance(0.2) fails :not_computable
   expect stackup.extrapolate_width_for(50.0) fails :not_computable
 }
@@ -97,7 +162,7 @@ test "a refusal says what's wrong" {
     == "the permittivity is 200, but the formula is valid from 1 to 128"
   expect message(() => Stackup { ..outer, permittivity: 0.5 }.impedance(0.2))
     == "the permittivity has to be a finite number, and at least 1"
-  expect message(() => Stackup { ..outer, thickness: 1e300 }.impedance(0.2))
+  expect message(() => Stackup { ..outer, thickness: 1e-300 }.impedance(0.2))
     == "the lengths are too extreme to compute with"
 }
 
@@ -252,13 +317,14 @@ test "every impedance that an opt-out prints is marked, and no other is" (
   share: Share,
 ) {
   stackup = board.in_range()
+  thick = board.maybe_too_thick()
   width = stackup.width_in_range(share)
   expect not "{stackup.impedance(width)}".contains("extrapolated")
-  expect "{stackup.extrapolate_impedance(width)}".ends_with(" (extrapolated)")
+  expect "{thick.extrapolate_impedance(width)}".ends_with(" (extrapolated)")
 
   for target in [1e-300, 1e300] {
     expect not message(() => stackup.width_for(target)).contains("extrapolated")
-    expect message(() => stackup.extrapolate_width_for(target)).ends_with(" (extrapolated)")
+    expect message(() => thick.extrapolate_width_for(target)).ends_with(" (extrapolated)")
   }
 }
 
@@ -304,7 +370,7 @@ test "at any height, the opt-out solves a target if a normal float can hold its 
 test "the opt-out's reach ends exactly at the narrowest and the widest computable trace" (
   board: Board,
 ) {
-  for stackup in [board.in_range(), board.anywhere()] {
+  for stackup in [board.maybe_too_thick(), board.anywhere()] {
     high = stackup.extrapolate_impedance(stackup.height * 1e-50).ohms
     low = stackup.extrapolate_impedance(stackup.height * 1e50).ohms
     expect 0.0 < low < high < F64.infinity()
@@ -327,7 +393,7 @@ test "a hair-thin microstrip still has the higher impedance" {
 }
 
 test "an extrapolated impedance never rises with the width" (board: Board) {
-  for stackup in [board.in_range(), board.anywhere()] {
+  for stackup in [board.maybe_too_thick(), board.anywhere()] {
     var previous = F64.max_value()
     for step in 0..=200 {
       ohms = stackup.extrapolate_impedance(stackup.height * along(step * 5, 1e-50, 1e50)).ohms
@@ -338,7 +404,7 @@ test "an extrapolated impedance never rises with the width" (board: Board) {
 }
 
 test "the slightest widening never raises an extrapolated impedance" (board: Board, start: Share) {
-  for stackup in [board.in_range(), board.anywhere()] {
+  for stackup in [board.maybe_too_thick(), board.anywhere()] {
     var width = stackup.height * along(start, 1e-49, 1e49), previous = F64.max_value()
     for _ in 0..50 {
       width *= 1.0 + 1e-10
@@ -350,7 +416,7 @@ test "the slightest widening never raises an extrapolated impedance" (board: Boa
 }
 
 test "any extrapolated impedance can be solved for" (board: Board, share: Share) {
-  for stackup in [board.in_range(), board.anywhere()] {
+  for stackup in [board.maybe_too_thick(), board.anywhere()] {
     target = stackup.extrapolate_impedance(stackup.height * along(share, 1e-50, 1e50)).ohms
     expect stackup.extrapolate_width_for(target).ohms.is_near(target, 1e-5)
   }
@@ -402,11 +468,13 @@ fn expect_printed_reach_is_solved(solve: fn(F64) -> Trace fails Refusal) {
 test "the impedances that a refusal offers can be solved for" (board: Board) {
   stackup = board.in_range()
   expect_printed_reach_is_solved(ohms => stackup.width_for(ohms))
-  expect_printed_reach_is_solved(ohms => stackup.extrapolate_width_for(ohms))
+  expect_printed_reach_is_solved(ohms => board.maybe_too_thick().extrapolate_width_for(ohms))
+
+  foil = Stackup { ..stackup, thickness: stackup.height * along(board.thickness, 1e-50, 2.0) }
+  expect_printed_reach_is_solved(ohms => foil.width_for(ohms))
 
   // These include reaches that are narrower than a hundredth of an ohm.
   extreme = board.anywhere()
-  expect_printed_reach_is_solved(ohms => Stackup { ..extreme, permittivity: 4.3 }.width_for(ohms))
   expect_printed_reach_is_solved(ohms => extreme.extrapolate_width_for(ohms))
 }
 

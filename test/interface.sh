@@ -19,7 +19,7 @@ diff -u - "$offered" <<'END'
 ./impedance.stet
 impedance.stet
 pub data Bounds { low: F64, high: F64 }
-pub table Line | ratios: Bounds                    | permittivities: Bounds {
+pub table Line | ratios: Bounds                    | permittivities: Bounds           | max_thickness_ratio: F64 {
 pub data Stackup {
 pub type Trace {
 Trace is Shown
