@@ -35,7 +35,7 @@ claim never uses formulas.stripline except [
 pub data Bounds { low: F64, high: F64 }
 
 // Each kind of line has one formula, which is valid for these ratios of width to height and these
-// permittivities, with copper up to `max_thickness_ratio` times the height.
+// permittivities, with copper up to `max_thickness_ratio` times the height and the width.
 pub table Line | ratios: Bounds                    | permittivities: Bounds           | max_thickness_ratio: F64 {
   microstrip   | Bounds { low: 0.01, high: 100.0 } | Bounds { low: 1.0, high: 128.0 } | 2.0
   stripline    | Bounds { low: 0.01, high: 20.0 }  | Bounds { low: 1.0, high: 128.0 } | 2.0
@@ -83,7 +83,8 @@ pub type Refusal =
   | impossible_permittivity
   | ratio_out_of_range(ratio: F64, valid: Bounds)
   | permittivity_out_of_range(permittivity: F64, valid: Bounds)
-  // The `length` is too small for the copper, and allows a thickness of `allowed` at most.
+  // The `length`, which is the height or the width, is too small for the copper. `allowed` is the
+  // greatest thickness that it allows.
   | too_thick(length: Input, thickness: F64, allowed: F64)
   // None of the widths that the call may use has the target impedance. They have `reachable` ohms.
   // Those are marked as extrapolated if they came from the opt-out, just as a Trace is.
@@ -135,6 +136,8 @@ pub fn Stackup.impedance(self, width: F64) -> Trace fails Refusal uses nothing {
       :ratio_out_of_range(ratio, valid) => is_ratio_outside(self, width, ratio, valid)
       :permittivity_out_of_range(value, valid) => is_permittivity_too_high(self, value, valid)
       :too_thick(:height, thickness, allowed) => is_too_thick(self, @height, thickness, allowed)
+      :too_thick(:width, thickness, allowed) =>
+        is_too_thick(self, width, thickness, allowed) and is_thin_enough(self, @height, 1e-14)
       :not_computable => not is_computable(self, @thickness, 0.0)
       else => names_a_bad_input(refusal, self, :width, width)
     }
@@ -147,6 +150,7 @@ pub fn Stackup.impedance(self, width: F64) -> Trace fails Refusal uses nothing {
   ratio = width / @height
   if not @line.ratios.has_ratio(ratio) { fail Refusal.ratio_out_of_range(ratio, @line.ratios) }
   @check_thickness(@height, :height)
+  @check_thickness(width, :width)
   @check_computable(@thickness)
   Trace { stackup: self, width, ohms: @ohms_at(ratio), is_extrapolated: false }
 }
@@ -161,7 +165,7 @@ pub fn Stackup.width_for(self, target_ohms: F64) -> Trace fails Refusal uses not
   claim if fails :out_of_reach(_, _, is_extrapolated) { not is_extrapolated }
   claim if succeeds { (result.ohms - target_ohms).abs() <= 0.1 }
 
-  spec reach = reach_of(self, valid_ratios(@line))
+  spec reach = reach_of(self, ratios_in_range(self))
   spec is_searchable = is_physical(self, target_ohms)
     and @permittivity <= 128.0
     and is_thin_enough(self, @height, 0.0)
@@ -188,8 +192,11 @@ pub fn Stackup.width_for(self, target_ohms: F64) -> Trace fails Refusal uses not
   @check_physical()
   @check_permittivity_range()
   @check_thickness(@height, :height)
+  @check_reach(target_ohms, @usable_ratios(), is_extrapolated: false)
 
-  width = @solve(target_ohms, @line.ratios, is_extrapolated: false)
+  // The search covers all of the line's ratios, since the last digits of its answer depend on where
+  // it starts. So at the narrow end, it may stop just short of the width that the copper needs.
+  width = max(@solve(target_ohms, @line.ratios), @thickness / @line.max_thickness_ratio)
   on_target(@impedance(width), target_ohms)
 }
 
@@ -249,8 +256,9 @@ pub restricted fn Stackup.extrapolate_width_for(self, target_ohms: F64) -> Trace
 
   check_positive(target_ohms, :target)
   @check_physical()
+  @check_reach(target_ohms, computable_ratios, is_extrapolated: true)
 
-  width = @solve(target_ohms, computable_ratios, is_extrapolated: true)
+  width = @solve(target_ohms, computable_ratios)
   on_target(@extrapolated(width), target_ohms)
 }
 
@@ -264,22 +272,29 @@ fn Stackup.extrapolated(self, width: F64) -> Trace {
   Trace { stackup: self, width, ohms: @ohms_at(width / @height), is_extrapolated: true }
 }
 
-// Returns the width for a target, among those that have these ratios to the height.
-fn Stackup.solve(self, target_ohms: F64, ratios: Bounds, is_extrapolated: Bool) -> F64 {
-  claim if ratios == valid_ratios(@line) and 1e-50 <= @height <= 1e50 {
-    if succeeds { @line.ratios.has_ratio(result / @height) }
-      and if fails :not_computable { not is_computable(self, @thickness, 0.0) }
-  }
+// The line's ratios, without those that are too narrow for the copper. A width that only the
+// allowance lets in can have a higher impedance than half the thickness has, so it counts too.
+fn Stackup.usable_ratios(self) -> Bounds {
+  narrowest = @thickness * (1.0 - rounding_allowance) / @line.max_thickness_ratio
+  Bounds { ..@line.ratios, low: max(@line.ratios.low, narrowest / @height) }
+}
 
-  claim if ratios == computable_ratios and 1e-6 <= @height <= 1e9 {
-    if succeeds { computable_ratios.has_ratio(result / @height) }
-      and if fails :not_computable { not is_computable(self, @thickness, 0.0) }
-  }
-
+fn Stackup.check_reach(self, target_ohms: F64, ratios: Bounds, is_extrapolated: Bool) {
   @check_computable(@thickness)
   reachable = Bounds { low: @ohms_at(ratios.high), high: @ohms_at(ratios.low) }
   if not reachable.has(target_ohms) {
     fail Refusal.out_of_reach(target_ohms, reachable, is_extrapolated)
+  }
+}
+
+// Returns the width for a target, among those that have these ratios to the height.
+fn Stackup.solve(self, target_ohms: F64, ratios: Bounds) -> F64 {
+  claim if ratios == valid_ratios(@line) and 1e-50 <= @height <= 1e50 {
+    succeeds and @line.ratios.has_ratio(result / @height)
+  }
+
+  claim if ratios == computable_ratios and 1e-6 <= @height <= 1e9 {
+    succeeds and computable_ratios.has_ratio(result / @height)
   }
 
   found = search.crossing(ratio => @formula(ratio), target_ohms, ratios.low, ratios.high)
@@ -422,11 +437,18 @@ spec fn valid_ratios(line: Line) -> Bounds {
   }
 }
 
+// The ratios of the narrowest and the widest trace that's within all three bounds.
+spec fn ratios_in_range(stackup: Stackup) -> Bounds {
+  valid = valid_ratios(stackup.line)
+  Bounds { ..valid, low: max(valid.low, stackup.thickness * (1.0 - 1e-15) / 2.0 / stackup.height) }
+}
+
 spec fn is_in_range(stackup: Stackup, width: F64, slack: F64) -> Bool {
   valid = valid_ratios(stackup.line)
   valid.low * (1.0 - slack) <= width / stackup.height <= valid.high * (1.0 + slack)
     and 1.0 <= stackup.permittivity <= 128.0
     and is_thin_enough(stackup, stackup.height, slack)
+    and is_thin_enough(stackup, width, slack)
 }
 
 spec fn is_thin_enough(stackup: Stackup, length: F64, slack: F64) -> Bool {

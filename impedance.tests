@@ -23,7 +23,8 @@ fn Board.maybe_too_thick(self) -> Stackup {
 }
 
 fn Stackup.width_in_range(self, share: Share) -> F64 {
-  @height * along(share, @line.ratios.low, @line.ratios.high)
+  narrowest = max(@height * @line.ratios.low, @thickness * (1.0 - 1e-15) / 2.0)
+  along(share, narrowest, @height * @line.ratios.high)
 }
 
 fn refusal(call: fn() -> Trace fails Refusal) -> Refusal {
@@ -56,7 +57,7 @@ test "the ends of the range are in it, however the division rounds" {
   permittivity = each(1.0, 128.0)
   for microns in 1..=2000 {
     height = F64.from_decimal(microns, -3)
-    stackup = Stackup { line, height, thickness: min(0.035, 2.0 * height), permittivity }
+    stackup = Stackup { line, height, thickness: min(0.035, 0.02 * height), permittivity }
     narrow = stackup.impedance(F64.from_decimal(microns, -5))
     wide = stackup.impedance(F64.from_decimal(microns * widest, -3))
     expect narrow.ohms > wide.ohms
@@ -101,6 +102,31 @@ test "the height allows for rounding in the thickness, and for no more" (board: 
   beyond = Stackup { ..stackup, thickness: allowed * (1.0 + 2e-15) }
   expect refusal(() => beyond.impedance(allowed)) == :too_thick(:height, beyond.thickness, allowed)
   expect refusal(() => beyond.width_for(50.0)) == :too_thick(:height, beyond.thickness, allowed)
+}
+
+test "the copper may be twice as thick as the trace is wide, and no more" {
+  expect "{outer.impedance(0.0175)}" == "128.58 ohms"
+  expect refusal(() => outer.impedance(0.017)) == :too_thick(:width, 0.035, 0.034)
+  expect message(() => outer.impedance(0.017))
+    == "the width is too small for the copper: the thickness is 0.035, and the width allows 0.034"
+  expect "{outer.extrapolate_impedance(0.017)}" == "129.16 ohms (extrapolated)"
+}
+
+test "the width allows for rounding in the thickness, and for no more" {
+  stackup = each(outer, inner)
+  expect stackup.impedance(0.0175 * (1.0 - 5e-16)).ohms == stackup.impedance(0.0175).ohms
+  expect stackup.impedance(0.0175 * (1.0 - 2e-15)) fails :too_thick(:width, _, _)
+}
+
+// Half of this thickness isn't a float, and would round down to the width.
+test "the bound holds for the very smallest floats" {
+  stackup = Stackup { ..outer, height: 5e-323, thickness: 2.5e-323 }
+  expect stackup.impedance(1e-323) fails :too_thick(:width, _, _)
+}
+
+test "the ratio is checked before the width, and so is the height" {
+  expect refusal(() => outer.impedance(0.001)) == :ratio_out_of_range(0.005, outer.line.ratios)
+  expect Stackup { ..outer, thickness: 0.5 }.impedance(0.1) fails :too_thick(:height, _, _)
 }
 
 test "bad inputs, the permittivity and the ratio are checked before the copper" {
@@ -220,13 +246,62 @@ test "the reach ends exactly at the narrowest and the widest trace" (board: Boar
 
 test "a target out of reach is told what can be reached" {
   expect message(() => inner.width_for(200.0))
-    == "no width in range gives 200 ohms, only about 4.33 to 93.69"
+    == "no width in range gives 200 ohms, only about 4.33 to 83.01"
+}
+
+test "the reach ends at half the thickness, where that's wider than 0.01 heights" {
+  expect message(() => outer.width_for(150.0))
+    == "no width in range gives 150 ohms, only about 1.77 to 128.58"
+  expect message(() => inner.width_for(90.0))
+    == "no width in range gives 90 ohms, only about 4.33 to 83.01"
+  expect_round_trip(outer, each(1.77, 128.58))
+  expect outer.width_for(50.0).width.to_fixed(3) == "0.359"
+
+  explored = outer.extrapolate_width_for(150.0)
+  expect explored.width.to_fixed(5) == "0.00557" and explored.is_extrapolated
+}
+
+test "the reach ends at 0.01 heights, where that's wider than half the thickness" {
+  tall = Stackup { ..outer, height: 1.6, thickness: 0.018 }
+  expect "{tall.impedance(0.016)}" == "215.21 ohms"
+  expect message(() => tall.width_for(300.0))
+    == "no width in range gives 300 ohms, only about 1.77 to 215.21"
+}
+
+// These were solved before thickness had a bound.
+test "the bound on thickness doesn't move a solved width, even near the narrow end" {
+  (stackup, target, width) = each(
+    (outer, 1.77, 19.889819432636138),
+    (outer, 50.0, 0.35901089804505915),
+    (outer, 128.58, 0.017501147269269445),
+    (inner, 4.33, 3.991986158960807),
+    (inner, 50.0, 0.14284570605282476),
+    (inner, 83.01, 0.017504903900183874),
+  )
+  expect stackup.width_for(target).width.is_near(width, width * 1e-12)
+}
+
+test "a solved width is wide enough for the copper without the allowance" (board: Board) {
+  stackup = board.in_range()
+  highest = stackup.impedance(stackup.width_in_range(0)).ohms
+  expect stackup.thickness <= 2.0 * stackup.width_for(highest).width
+}
+
+// Half of this thickness is just where the ratio's rounding steps up. So a width that's one float
+// narrower, which the allowance lets in, has a higher impedance.
+test "a width that only the allowance lets in is within reach" {
+  half = F64.from_bits(((each(0.0875, 0.5, 0.99).bits() >> 20) << 20) + (1 << 19))
+  stackup = Stackup { ..each(outer, inner), height: 1.0, thickness: 2.0 * half }
+  target = stackup.impedance(half.nextafter(0.0)).ohms
+  expect target > stackup.impedance(half).ohms
+  expect_round_trip(stackup, target)
+  expect stackup.width_for(target.nextafter(F64.infinity())) fails :out_of_reach(_, _, _)
 }
 
 // The widest trace has a little over 1.76 ohms.
 test "a target just out of reach isn't told that it can be reached" {
   expect message(() => outer.width_for(1.76))
-    == "no width in range gives 1.76 ohms, only about 1.77 to 169.57"
+    == "no width in range gives 1.76 ohms, only about 1.77 to 128.58"
 }
 
 test "solving refuses what the forward formula does" {
@@ -262,7 +337,24 @@ fn expect_solved_at_any_height(ratio: F64, solve: fn(Stackup, F64) -> Trace fail
 }
 
 test "at any height, a target within reach is solved if a normal float can hold its width" {
-  expect_solved_at_any_height(each(0.01, 0.7, 20.0), (stackup, ohms) => stackup.width_for(ohms))
+  expect_solved_at_any_height(each(0.7, 20.0), (stackup, ohms) => stackup.width_for(ohms))
+}
+
+test "at any height, the narrowest trace is solved for if a normal float can hold its width" {
+  line = each(Line.all)
+  thickness = each(0.01, 0.02, 1.0, 2.0)
+  for exponent in -321..=307 {
+    height = F64.from_decimal(1, exponent)
+    stackup = Stackup { ..outer, line, height, thickness: height * thickness }
+    width = max(height * 0.01, stackup.thickness / 2.0)
+    if width >= F64.smallest_normal() {
+      expect_round_trip(stackup, stackup.impedance(width).ohms)
+    } else {
+      // A width this small has few digits, and may have been rounded out of range.
+      target = stackup.impedance(width.nextafter(1.0)).ohms
+      expect stackup.width_for(target) fails :not_computable
+    }
+  }
 }
 
 test "every whole number of ohms is solved, unless it's beyond the ends of the range" {
@@ -328,7 +420,7 @@ test "every impedance that an opt-out prints is marked, and no other is" (
   }
 }
 
-// In range, this stackup's impedance stops at 93.69 ohms.
+// In range, this stackup's impedance stops at 83.01 ohms.
 test "the opt-out's reach is marked, and isn't said to be in range" {
   expect message(() => inner.extrapolate_width_for(200.0)).ends_with("95.49 (extrapolated)")
   expect not message(() => inner.extrapolate_width_for(200.0)).contains("in range")

@@ -7,7 +7,7 @@ test "the demo sizes traces, explains its refusals and marks what it extrapolate
   expect stdout.out.utf8_lossy().lines() == [
     "microstrip: 0.359 mm gives 50.00 ohms",
     "stripline: 0.143 mm gives 50.00 ohms",
-    "stripline: no width in range gives 120 ohms, only about 4.33 to 93.69",
+    "stripline: no width in range gives 120 ohms, only about 4.33 to 83.01",
     "stripline: 0.1 mm gives 57.13 ohms",
     "stripline: the width-to-height ratio is 25, but the formula is valid from 0.01 to 20",
     "stripline: 5 mm gives 3.50 ohms (extrapolated)",
