@@ -15,7 +15,7 @@ fn main() {
   Console.print(board.width_for(50.0).width.to_fixed(3))  // 0.359
 
   _ = board.width_for(200.0) catch e {
-    Console.print("{e}")  // no width in range gives 200 ohms, only about 1.77 to 169.57
+    Console.print("{e}")  // no width in range gives 200 ohms, only about 1.77 to 128.58
   }
 }
 ```
@@ -26,14 +26,18 @@ Each call returns a `Trace`, with its `width`, `ohms`, `stackup` and `is_extrapo
 
 ## Ranges and accuracy
 
-| Line | Formula | Width / height | Permittivity |
-|-|-|-|-|
-| `:microstrip` | Hammerstad and Jensen, 1980 | 0.01 to 100 | 1 to 128 |
-| `:stripline` | Wheeler, 1978 | 0.01 to 20 | 1 to 128 |
+| Line | Formula | Width / height | Permittivity | Thickness / height, and thickness / width |
+|-|-|-|-|-|
+| `:microstrip` | Hammerstad and Jensen, 1980 | 0.01 to 100 | 1 to 128 | up to 2 |
+| `:stripline` | Wheeler, 1978 | 0.01 to 20 | 1 to 128 | up to 2 |
 
-In code, these are `line.ratios` and `line.permittivities`.
+In code, these are `line.ratios`, `line.permittivities` and `line.max_thickness_ratio`.
 
-At points across these ranges, the formulas are within 1.5% of a field solver. For microstrip that's up to a permittivity of 10, and it's 3.5% at 128. **Those figures are for copper that's no thicker than the trace is wide or the dielectric is high.** Thicker copper isn't refused or marked, and can be off by 40% or more. That includes the narrowest traces on an ordinary board: the 169.57 ohms above is 11% too high. Frequency, loss, solder mask and neighboring traces aren't modeled.
+Thicker copper is refused as `too_thick`, which names the height or the width, and gives the thickness and the most that this length allows. So the narrowest trace in range is the wider of 0.01 heights and half the thickness.
+
+At points across all that's accepted, thickest copper included, the formulas are within 2.3% of a field solver. For microstrip that's up to a permittivity of 10, and the error then grows to 4.7% at 128. For copper that's no thicker than the trace is wide or the dielectric is high, those figures are 1.5% and 3.5%. Frequency, loss, solder mask and neighboring traces aren't modeled.
+
+**The formulas haven't been compared with the two papers,** which weren't at hand. They and their ranges of ratio and permittivity were written from memory, and the field solver wouldn't show a slip in a last digit.
 
 ## The opt-out
 

@@ -4,6 +4,7 @@
 // Lengths are in heights. The lower plane is at y = 0, and the trace's underside at y = 1.
 
 import math { pi }
+import /impedance { Stackup }
 import /formulas
 
 const panels_per_side = 12
@@ -137,6 +138,28 @@ test "stripline agrees with the field solver across its range" {
   permittivity = each(1.0, 128.0)
   solved = solved_stripline(width, thickness, permittivity)
   expect formulas.stripline(width, thickness, permittivity).is_near(solved, solved * 0.015)
+}
+
+// These two reach the thickest copper that's accepted. Microstrip is furthest off at a width of 1,
+// and stripline near 2.
+test "microstrip agrees with the field solver up to the thickest copper" {
+  set_time_limit(120s)
+  width = each(0.01, 0.1, 0.5, 1.0, 3.0, 10.0, 100.0)
+  thickness = min(width, 1.0) * each(1.5, 2.0)
+  (permittivity, tolerance) = each((1.0, 0.023), (4.3, 0.023), (10.0, 0.023), (128.0, 0.047))
+  solved = solved_microstrip(width, thickness, permittivity)
+  stackup = Stackup { line: :microstrip, height: 1.0, thickness, permittivity }
+  expect stackup.impedance(width).ohms.is_near(solved, solved * tolerance)
+}
+
+test "stripline agrees with the field solver up to the thickest copper" {
+  set_time_limit(120s)
+  width = each(0.01, 0.1, 0.5, 1.0, 2.0, 3.0, 10.0, 20.0)
+  thickness = min(width, 1.0) * each(1.5, 2.0)
+  permittivity = each(1.0, 128.0)
+  solved = solved_stripline(width, thickness, permittivity)
+  stackup = Stackup { line: :stripline, height: 1.0, thickness, permittivity }
+  expect stackup.impedance(width).ohms.is_near(solved, solved * 0.023)
 }
 
 // These cross the width of 1e-4, below which the effective permittivity is held.
