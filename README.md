@@ -56,14 +56,16 @@ To ban just these two, write this line instead:
 
 Of every result:
 - Its impedance is what its own line's formula gives for its width and stackup, with the width-to-height ratio rounded to about ten digits.
-- If it isn't marked as extrapolated, its ratio and permittivity are in its line's range. The opt-outs mark every result, and the other two calls mark none.
+- If it isn't marked as extrapolated, its ratio and permittivity are in its line's range, and its copper is at most twice as thick as its width and its height. The opt-outs mark every result, and the other two calls mark none.
 - It has no dimension that's zero, negative, infinite or NaN, and its width and thickness are from 10^-50 to 10^50 heights.
 
-A ratio there may be past an end by a part in 10^14, which allows for rounding.
+A ratio or a thickness there may be past its bound by a part in 10^14, which allows for rounding.
 
 Of the calls, where inputs only count as valid if the width and the thickness are within those limits too:
 - `impedance` and `extrapolate_impedance` answer for the width and the stackup that they were given, and never panic. Each refuses only for a reason that's true, so it accepts every valid input.
-- A target is within reach if it lies between the impedances of the widest and the narrowest trace that the call may use. Given valid inputs, `width_for` and `extrapolate_width_for` refuse a target beyond that as `out_of_reach`, with those two impedances, which are marked just when the call is the opt-out. They never say that of a target within reach.
+- `impedance` blames the width for thick copper only if the height allows it. If the height doesn't, `width_for` gives `too_thick` whatever the target, unless an input is bad or the permittivity is out of range.
+- A width from `width_for` is accepted by `impedance`, which gives the same trace.
+- A target is within reach if it lies between the impedances of the widest and the narrowest trace that the call may use, which for `width_for` means within all three bounds. Given valid inputs, `width_for` and `extrapolate_width_for` refuse a target beyond that as `out_of_reach`, with those two impedances, which are marked just when the call is the opt-out. They never say that of a target within reach.
 - They refuse only for a reason that's true, and so never refuse a target within reach on a valid stackup. **That's proved for heights from 10^-50 to 10^50, or from 10^-6 to 10^9 for the opt-out,** in whatever unit you use.
 - Both always end, and can only panic at the check below.
 - Rounding never gives the wider of two traces the smaller ratio.
@@ -75,6 +77,7 @@ Of the calls, where inputs only count as valid if the width and the thickness ar
 **Only tested:**
 - The formulas' values, even that they're finite and above zero. They're compared with the exact solution for a thin stripline, with a field solver in tests/, and to twelve digits with a second transcription of the equations. The last covers widths far outside the ranges, and the field solver covers microstrip down to 10^-7 heights.
 - That the formulas fall as the ratio grows, so that a wider trace never has a higher impedance, even when it's extrapolated or only one float wider. That's also why no width in range has an impedance beyond those of the two ends.
+- That bad inputs, the permittivity and the ratio are refused ahead of thick copper.
 - That the search never misses a target within reach, so that the check above never panics.
 - That at other heights, a target within reach is refused only if a normal float can't hold the width that the search finds.
 - The printed text: that it shows the mark, and that the impedances which a refusal offers can be solved for.

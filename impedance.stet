@@ -176,6 +176,12 @@ pub fn Stackup.width_for(self, target_ohms: F64) -> Trace fails Refusal uses not
 
   claim if is_searchable and is_within(target_ohms, reach) and is_height_moderate { succeeds }
   claim if is_searchable and not is_within(target_ohms, reach) { fails :out_of_reach(_, _, _) }
+  claim if is_physical(self, target_ohms)
+      and @permittivity <= 128.0
+      and not is_thin_enough(self, @height, 1e-14) {
+    fails :too_thick(:height, _, _)
+  }
+
   claim if fails refusal {
     match refusal {
       :out_of_reach(target, reachable, _) =>
@@ -183,7 +189,7 @@ pub fn Stackup.width_for(self, target_ohms: F64) -> Trace fails Refusal uses not
       :permittivity_out_of_range(value, valid) => is_permittivity_too_high(self, value, valid)
       :too_thick(:height, thickness, allowed) => is_too_thick(self, @height, thickness, allowed)
       :not_computable => not (is_computable(self, @thickness, 0.0) and is_height_moderate)
-      :ratio_out_of_range(_, _) => not is_height_moderate
+      :ratio_out_of_range(_, _) | :too_thick(:width, _, _) => not is_height_moderate
       else => names_a_bad_input(refusal, self, :target, target_ohms)
     }
   }
@@ -196,7 +202,9 @@ pub fn Stackup.width_for(self, target_ohms: F64) -> Trace fails Refusal uses not
 
   // The search covers all of the line's ratios, since the last digits of its answer depend on where
   // it starts. So at the narrow end, it may stop just short of the width that the copper needs.
-  width = max(@solve(target_ohms, @line.ratios), @thickness / @line.max_thickness_ratio)
+  found = @solve(target_ohms, @line.ratios)
+  width = max(found, @thickness / @line.max_thickness_ratio)
+  proof widening_stays_in_range(self, found, width)
   on_target(@impedance(width), target_ohms)
 }
 
@@ -275,6 +283,8 @@ fn Stackup.extrapolated(self, width: F64) -> Trace {
 // The line's ratios, without those that are too narrow for the copper. A width that only the
 // allowance lets in can have a higher impedance than half the thickness has, so it counts too.
 fn Stackup.usable_ratios(self) -> Bounds {
+  claim identical(result, ratios_in_range(self))
+
   narrowest = @thickness * (1.0 - rounding_allowance) / @line.max_thickness_ratio
   Bounds { ..@line.ratios, low: max(@line.ratios.low, narrowest / @height) }
 }
@@ -319,6 +329,33 @@ proof fn a_ratio_in_range_survives_scaling(height: F64, ratio: F64, line: Line) 
   }
 }
 
+proof fn widening_stays_in_range(stackup: Stackup, found: F64, width: F64) {
+  spec height = stackup.height
+  spec thickness = stackup.thickness
+
+  require is_physical(stackup, found), is_thin_enough(stackup, height, 1e-14)
+  require width == max(found, thickness / 2.0)
+
+  claim is_positive(width)
+  claim if 1e-50 <= height <= 1e50 and stackup.line.ratios.has_ratio(found / height) {
+    stackup.line.ratios.has_ratio(width / height)
+      and thickness * (1.0 - rounding_allowance) <= 2.0 * width
+  }
+
+  an_allowance_only_lessens(thickness)
+  prove 0.0 <= thickness / 2.0 <= F64.max_value() / 2.0
+  prove 0.0 < found <= width < F64.infinity()
+  if 1e-50 <= height <= 1e50 and stackup.line.ratios.has_ratio(found / height) {
+    prove thickness <= 1e51
+    prove found / height <= width / height
+    prove thickness / 2.0 / height <= 2.0
+    if found < 1e-53 { prove found / height <= 1e-53 / height <= 0.002 }
+    if found > 1e53 { prove found / height >= 1e53 / height >= 999.0 }
+    prove 1e-53 <= found <= 1e53
+    prove thickness * (1.0 - rounding_allowance) <= 2.0 * width
+  }
+}
+
 proof fn a_computable_ratio_survives_scaling(height: F64, ratio: F64) {
   claim if 1e-6 <= height <= 1e9 and 1e-50 <= ratio <= 1e50 {
     F64.smallest_normal() <= height * ratio <= F64.max_value()
@@ -356,9 +393,22 @@ fn Stackup.check_permittivity_range(self) {
 }
 
 fn Stackup.check_thickness(self, length: F64, input: Input) {
+  claim if is_positive(@thickness) and is_positive(length) {
+    if fails { not is_thin_enough(self, length, 0.0) } else { is_thin_enough(self, length, 1e-14) }
+  }
+
+  proof an_allowance_only_lessens(@thickness)
+
   allowed = @line.max_thickness_ratio * length
   if @thickness * (1.0 - rounding_allowance) > allowed {
     fail Refusal.too_thick(input, @thickness, allowed)
+  }
+}
+
+proof fn an_allowance_only_lessens(thickness: F64) {
+  claim if is_positive(thickness) {
+    thickness * (1.0 - 1e-14) <= thickness * (1.0 - rounding_allowance) <= thickness
+      and thickness * (1.0 - 0.0) == thickness
   }
 }
 
