@@ -77,6 +77,7 @@ Of the calls, where inputs only count as valid if the width and the thickness ar
 **Only tested:**
 - The formulas' values, even that they're finite and above zero. They're compared with the exact solution for a thin stripline, with a field solver in tests/, and to twelve digits with a second transcription of the equations. The last covers widths far outside the ranges, and the field solver covers microstrip down to 10^-7 heights.
 - That the formulas fall as the ratio grows, so that a wider trace never has a higher impedance, even when it's extrapolated or only one float wider. That's also why no width in range has an impedance beyond those of the two ends.
+- That the reach ends at the very narrowest width that `impedance` accepts.
 - That bad inputs, the permittivity and the ratio are refused ahead of thick copper.
 - That the search never misses a target within reach, so that the check above never panics.
 - That at other heights, a target within reach is refused only if a normal float can't hold the width that the search finds.

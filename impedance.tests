@@ -298,6 +298,25 @@ test "a width that only the allowance lets in is within reach" {
   expect stackup.width_for(target.nextafter(F64.infinity())) fails :out_of_reach(_, _, _)
 }
 
+// This finds the narrowest trace by trial, with half the thickness on each side of a step in the
+// ratio's rounding.
+test "the reach ends at the last float that's accepted as a width" (board: Board, share: Share) {
+  unbounded = board.in_range()
+  step = ((along(share, 0.011, 0.99).bits() >> 20) << 20) + (1 << 19)
+  for bits in step - 4..step + 16 {
+    stackup = Stackup { ..unbounded, thickness: 2.0 * unbounded.height * F64.from_bits(bits) }
+    var narrowest = stackup.impedance(stackup.thickness / 2.0)
+    loop {
+      narrowest = stackup.impedance(narrowest.width.nextafter(0.0)) catch :too_thick(_, _, _) {
+        break
+      }
+    }
+
+    expect_round_trip(stackup, narrowest.ohms)
+    expect stackup.width_for(narrowest.ohms.nextafter(F64.infinity())) fails :out_of_reach(_, _, _)
+  }
+}
+
 // The widest trace has a little over 1.76 ohms.
 test "a target just out of reach isn't told that it can be reached" {
   expect message(() => outer.width_for(1.76))
