@@ -160,6 +160,7 @@ pub fn Stackup.impedance(self, width: F64) -> Trace fails Refusal uses nothing {
 pub fn Stackup.width_for(self, target_ohms: F64) -> Trace fails Refusal uses nothing {
   claim terminates
   claim never panics except [search_missed]
+  claim if succeeds { @impedance(result.width) succeeds }
   claim if succeeds { identical(result, @impedance(result.width)) }
   claim if succeeds { not result.is_extrapolated }
   claim if fails :out_of_reach(_, _, is_extrapolated) { not is_extrapolated }
