@@ -9,7 +9,12 @@ None.
 3. A width that was solved for me is accepted when I put it back in, even at the narrow end, and gives my target within a tenth of an ohm.
 4. I'm told that my target is out of reach just when no width within all three bounds (ratio, permittivity and thickness) reaches it.
 5. A wider trace never has a higher impedance.
-6. A negative or zero dimension is refused, even by the opt-out.
+6. A negative or zero dimension is refused, even by the opt-out. A pair's gap is one.
+7. Moving a pair's traces apart never lowers its impedance, and widening them never raises it. It's never more than twice that of one such trace alone. All three hold under the opt-out too.
+8. A pair that isn't marked as extrapolated is within the pair's range, and a check that bans the opt-outs never gets a marked one.
+9. A pair's width or gap that was solved for me is accepted when I put it back in, even at the ends of its range, and gives my target within a tenth of an ohm.
+10. I'm told that a pair's target is out of reach just when no width in range, or no gap in range, reaches it beside the length that I gave.
+11. I can't make up a pair, or pass one off as a single trace.
 
 ## Other rules
 - Bad inputs are refused first. Then come the permittivity, the ratio, copper that's too thick for the height, and copper that's too thick for the width. So `width_for` refuses copper that's too thick for the height before it asks whether the target is within reach.
@@ -22,3 +27,9 @@ None.
 - The width-to-height ratio is rounded to about ten digits before it goes into a formula, so widths that are closer than that may have the same impedance.
 - Below an effective width of 10^-4 heights, an extrapolated microstrip's effective permittivity is held constant. The published fit would break rule 5 there.
 - An `out_of_reach` message rounds its two impedances inward to hundredths, so both can be solved for. If they're too close for that, it prints all their digits.
+
+For pairs, the rules above on reach, rounding and extreme lengths hold of the gap as they do of the width. Also:
+- Bad inputs are refused in the order width, gap, target, stackup. Then come the permittivity, the width's ratio, the gap's ratio, and copper that's too thick for the height, the width and the gap. Solving checks all that it was given, in that order, before the reach.
+- The narrowest width in range is the wider of 0.1 heights and half the thickness, and the narrowest gap is the wider of 0.05 heights and half the thickness.
+- `not_computable` names no length, for a pair as for a single trace. Every other refusal of a length names it, and `out_of_reach` names the one that was sought.
+- Where many gaps give the target, any of them may be returned.
