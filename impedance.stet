@@ -81,14 +81,15 @@ pub type Refusal =
   | not_positive(Input)
   // The permittivity is less than a vacuum's, infinite or NaN.
   | impossible_permittivity
-  | ratio_out_of_range(ratio: F64, valid: Bounds)
+  // The `ratio` is that of the `length` to the height.
+  | ratio_out_of_range(length: Input, ratio: F64, valid: Bounds)
   | permittivity_out_of_range(permittivity: F64, valid: Bounds)
   // The `length`, which is the height or the width, is too small for the copper. `allowed` is the
   // greatest thickness that it allows.
   | too_thick(length: Input, thickness: F64, allowed: F64)
-  // None of the widths that the call may use has the target impedance. They have `reachable` ohms.
+  // No `sought` length that the call may use has the target impedance. They have `reachable` ohms.
   // Those are marked as extrapolated if they came from the opt-out, just as a Trace is.
-  | out_of_reach(target: F64, reachable: Bounds, is_extrapolated: Bool)
+  | out_of_reach(sought: Input, target: F64, reachable: Bounds, is_extrapolated: Bool)
   // The lengths are too extreme for 64-bit floats.
   | not_computable
 
@@ -97,13 +98,18 @@ Refusal is Shown {
     match self {
       :not_positive(input) => "the {input.name} has to be a finite number above zero"
       :impossible_permittivity => "the permittivity has to be a finite number, and at least 1"
-      :ratio_out_of_range(ratio, valid) => "the width-to-height ratio is {ratio}, but the formula is valid from {valid.low} to {valid.high}"
+      :ratio_out_of_range(length, ratio, valid) => "the {length.name}-to-height ratio is {ratio}, but the formula is valid from {valid.low} to {valid.high}"
       :permittivity_out_of_range(permittivity, valid) => "the permittivity is {permittivity}, but the formula is valid from {valid.low} to {valid.high}"
       :too_thick(length, thickness, allowed) => "the {length.name} is too small for the copper: the thickness is {thickness}, and the {length.name} allows {allowed}"
-      :out_of_reach(target, reachable, is_extrapolated) => {
-        widths = if is_extrapolated { "computable width" } else { "width in range" }
+      :out_of_reach(sought, target, reachable, is_extrapolated) => {
+        lengths = if is_extrapolated {
+          "computable {sought.name}"
+        } else {
+          "{sought.name} in range"
+        }
+
         Bounds { low, high } = reachable.rounded_inward()
-        "no {widths} gives {target} ohms, only about {low} to {high}{mark(is_extrapolated)}"
+        "no {lengths} gives {target} ohms, only about {low} to {high}{mark(is_extrapolated)}"
       }
       :not_computable => "the lengths are too extreme to compute with"
     }
@@ -133,7 +139,7 @@ pub fn Stackup.impedance(self, width: F64) -> Trace fails Refusal uses nothing {
 
   claim if fails refusal {
     match refusal {
-      :ratio_out_of_range(ratio, valid) => is_ratio_outside(self, width, ratio, valid)
+      :ratio_out_of_range(:width, ratio, valid) => is_ratio_outside(self, width, ratio, valid)
       :permittivity_out_of_range(value, valid) => is_permittivity_too_high(self, value, valid)
       :too_thick(:height, thickness, allowed) => is_too_thick(self, @height, thickness, allowed)
       :too_thick(:width, thickness, allowed) =>
@@ -146,13 +152,11 @@ pub fn Stackup.impedance(self, width: F64) -> Trace fails Refusal uses nothing {
   check_positive(width, :width)
   @check_physical()
   @check_permittivity_range()
-
-  ratio = width / @height
-  if not @line.ratios.has_ratio(ratio) { fail Refusal.ratio_out_of_range(ratio, @line.ratios) }
+  @check_ratio(width, :width, @line.ratios)
   @check_thickness(@height, :height)
   @check_thickness(width, :width)
   @check_computable(@thickness)
-  Trace { stackup: self, width, ohms: @ohms_at(ratio), is_extrapolated: false }
+  Trace { stackup: self, width, ohms: @ohms_at(width / @height), is_extrapolated: false }
 }
 
 // Returns a trace whose width is in range, and whose impedance is within `tolerance_ohms` of the
@@ -163,7 +167,7 @@ pub fn Stackup.width_for(self, target_ohms: F64) -> Trace fails Refusal uses not
   claim if succeeds { @impedance(result.width) succeeds }
   claim if succeeds { identical(result, @impedance(result.width)) }
   claim if succeeds { not result.is_extrapolated }
-  claim if fails :out_of_reach(_, _, is_extrapolated) { not is_extrapolated }
+  claim if fails :out_of_reach(_, _, _, is_extrapolated) { not is_extrapolated }
   claim if succeeds { (result.ohms - target_ohms).abs() <= 0.1 }
 
   spec reach = reach_of(self, ratios_in_range(self))
@@ -176,7 +180,10 @@ pub fn Stackup.width_for(self, target_ohms: F64) -> Trace fails Refusal uses not
   spec is_height_moderate = 1e-50 <= @height <= 1e50
 
   claim if is_searchable and is_within(target_ohms, reach) and is_height_moderate { succeeds }
-  claim if is_searchable and not is_within(target_ohms, reach) { fails :out_of_reach(_, _, _) }
+  claim if is_searchable and not is_within(target_ohms, reach) {
+    fails :out_of_reach(:width, _, _, _)
+  }
+
   claim if is_physical(self, target_ohms)
       and @permittivity <= 128.0
       and not is_thin_enough(self, @height, 1e-14) {
@@ -185,12 +192,12 @@ pub fn Stackup.width_for(self, target_ohms: F64) -> Trace fails Refusal uses not
 
   claim if fails refusal {
     match refusal {
-      :out_of_reach(target, reachable, _) =>
+      :out_of_reach(:width, target, reachable, _) =>
         target == target_ohms and identical(reachable, reach) and not is_within(target, reach)
       :permittivity_out_of_range(value, valid) => is_permittivity_too_high(self, value, valid)
       :too_thick(:height, thickness, allowed) => is_too_thick(self, @height, thickness, allowed)
       :not_computable => not (is_computable(self, @thickness, 0.0) and is_height_moderate)
-      :ratio_out_of_range(_, _) | :too_thick(:width, _, _) => not is_height_moderate
+      :ratio_out_of_range(:width, _, _) | :too_thick(:width, _, _) => not is_height_moderate
       else => names_a_bad_input(refusal, self, :target, target_ohms)
     }
   }
@@ -243,7 +250,7 @@ pub restricted fn Stackup.extrapolate_width_for(self, target_ohms: F64) -> Trace
   claim never panics except [search_missed]
   claim if succeeds { identical(result, @extrapolate_impedance(result.width)) }
   claim if succeeds { result.is_extrapolated }
-  claim if fails :out_of_reach(_, _, is_extrapolated) { is_extrapolated }
+  claim if fails :out_of_reach(_, _, _, is_extrapolated) { is_extrapolated }
   claim if succeeds { (result.ohms - target_ohms).abs() <= 0.1 }
 
   spec reach = reach_of(self, Bounds { low: 1e-50, high: 1e50 })
@@ -253,10 +260,13 @@ pub restricted fn Stackup.extrapolate_width_for(self, target_ohms: F64) -> Trace
   spec is_height_moderate = 1e-6 <= @height <= 1e9
 
   claim if is_searchable and is_within(target_ohms, reach) and is_height_moderate { succeeds }
-  claim if is_searchable and not is_within(target_ohms, reach) { fails :out_of_reach(_, _, _) }
+  claim if is_searchable and not is_within(target_ohms, reach) {
+    fails :out_of_reach(:width, _, _, _)
+  }
+
   claim if fails refusal {
     match refusal {
-      :out_of_reach(target, reachable, _) =>
+      :out_of_reach(:width, target, reachable, _) =>
         target == target_ohms and identical(reachable, reach) and not is_within(target, reach)
       :not_computable => not (is_computable(self, @thickness, 0.0) and is_height_moderate)
       else => names_a_bad_input(refusal, self, :target, target_ohms)
@@ -294,7 +304,7 @@ fn Stackup.check_reach(self, target_ohms: F64, ratios: Bounds, is_extrapolated: 
   @check_computable(@thickness)
   reachable = Bounds { low: @ohms_at(ratios.high), high: @ohms_at(ratios.low) }
   if not reachable.has(target_ohms) {
-    fail Refusal.out_of_reach(target_ohms, reachable, is_extrapolated)
+    fail Refusal.out_of_reach(:width, target_ohms, reachable, is_extrapolated)
   }
 }
 
@@ -391,6 +401,11 @@ fn Stackup.check_physical(self) {
 fn Stackup.check_permittivity_range(self) {
   valid = @line.permittivities
   if not valid.has(@permittivity) { fail Refusal.permittivity_out_of_range(@permittivity, valid) }
+}
+
+fn Stackup.check_ratio(self, length: F64, input: Input, valid: Bounds) {
+  ratio = length / @height
+  if not valid.has_ratio(ratio) { fail Refusal.ratio_out_of_range(input, ratio, valid) }
 }
 
 fn Stackup.check_thickness(self, length: F64, input: Input) {

@@ -43,8 +43,8 @@ test "the unit of length doesn't matter" {
 }
 
 test "a ratio outside the range is refused" {
-  expect outer.impedance(each(0.001999, 20.001)) fails :ratio_out_of_range(_, _)
-  expect inner.impedance(each(0.001999, 4.001)) fails :ratio_out_of_range(_, _)
+  expect outer.impedance(each(0.001999, 20.001)) fails :ratio_out_of_range(:width, _, _)
+  expect inner.impedance(each(0.001999, 4.001)) fails :ratio_out_of_range(:width, _, _)
 }
 
 test "a permittivity outside the range is refused" {
@@ -125,7 +125,8 @@ test "the bound holds for the very smallest floats" {
 }
 
 test "the ratio is checked before the width, and so is the height" {
-  expect refusal(() => outer.impedance(0.001)) == :ratio_out_of_range(0.005, outer.line.ratios)
+  expect refusal(() => outer.impedance(0.001))
+    == :ratio_out_of_range(:width, 0.005, outer.line.ratios)
   expect Stackup { ..outer, thickness: 0.5 }.impedance(0.1) fails :too_thick(:height, _, _)
 }
 
@@ -133,7 +134,7 @@ test "bad inputs, the permittivity and the ratio are checked before the copper" 
   thick = Stackup { ..each(outer, inner), thickness: 35.0 }
   expect thick.impedance(0.0) fails :not_positive(:width)
   expect thick.width_for(0.0) fails :not_positive(:target)
-  expect thick.impedance(each(0.001, 25.0)) fails :ratio_out_of_range(_, _)
+  expect thick.impedance(each(0.001, 25.0)) fails :ratio_out_of_range(:width, _, _)
 
   (permittivity, reason) = each(
     (0.5, Refusal.impossible_permittivity),
@@ -240,7 +241,7 @@ test "the reach ends exactly at the narrowest and the widest trace" (board: Boar
 
   for target in [high.nextafter(F64.infinity()), low.nextafter(0.0), 1e300, 1e-300] {
     expect refusal(() => stackup.width_for(target))
-      == :out_of_reach(target, Bounds { low, high }, false)
+      == :out_of_reach(:width, target, Bounds { low, high }, false)
   }
 }
 
@@ -295,7 +296,7 @@ test "a width that only the allowance lets in is within reach" {
   target = stackup.impedance(half.nextafter(0.0)).ohms
   expect target > stackup.impedance(half).ohms
   expect_round_trip(stackup, target)
-  expect stackup.width_for(target.nextafter(F64.infinity())) fails :out_of_reach(_, _, _)
+  expect stackup.width_for(target.nextafter(F64.infinity())) fails :out_of_reach(:width, _, _, _)
 }
 
 // This finds the narrowest trace by trial, with half the thickness on each side of a step in the
@@ -313,7 +314,9 @@ test "the reach ends at the last float that's accepted as a width" (board: Board
     }
 
     expect_round_trip(stackup, narrowest.ohms)
-    expect stackup.width_for(narrowest.ohms.nextafter(F64.infinity())) fails :out_of_reach(_, _, _)
+    expect stackup.width_for(narrowest.ohms.nextafter(F64.infinity())) fails :out_of_reach(
+      :width, _, _, _,
+    )
   }
 }
 
@@ -384,7 +387,7 @@ test "every whole number of ohms is solved, unless it's beyond the ends of the r
     if low <= F64(ohms) <= high {
       expect_round_trip(stackup, F64(ohms))
     } else {
-      expect stackup.width_for(F64(ohms)) fails :out_of_reach(_, _, _)
+      expect stackup.width_for(F64(ohms)) fails :out_of_reach(:width, _, _, _)
     }
   }
 }
@@ -465,7 +468,7 @@ test "the opt-out refuses a width that floats can't compute with" {
 
 test "the opt-out solves for a target that's out of reach in range" {
   target = each(1.0, 200.0)
-  expect outer.width_for(target) fails :out_of_reach(_, _, _)
+  expect outer.width_for(target) fails :out_of_reach(:width, _, _, _)
   trace = outer.extrapolate_width_for(target)
   expect trace.is_extrapolated
   expect outer.extrapolate_impedance(trace.width).ohms.is_near(target, 1e-6)
@@ -491,13 +494,13 @@ test "the opt-out's reach ends exactly at the narrowest and the widest computabl
 
     for target in [high.nextafter(F64.infinity()), low.nextafter(0.0)] {
       expect refusal(() => stackup.extrapolate_width_for(target))
-        == :out_of_reach(target, Bounds { low, high }, true)
+        == :out_of_reach(:width, target, Bounds { low, high }, true)
     }
   }
 }
 
 // However narrow a stripline is, its thickness keeps its impedance down.
-expect inner.extrapolate_width_for(200.0) fails :out_of_reach(_, _, _)
+expect inner.extrapolate_width_for(200.0) fails :out_of_reach(:width, _, _, _)
 
 test "a hair-thin microstrip still has the higher impedance" {
   expect outer.extrapolate_impedance(1e-30).ohms > outer.extrapolate_impedance(1e-6).ohms
