@@ -4,7 +4,7 @@
 // Lengths are in heights. The lower plane is at y = 0, and the trace's underside at y = 1.
 
 import math { pi }
-import /impedance { Stackup }
+import /impedance { Line, Stackup }
 import /formulas
 
 const panels_per_side = 12
@@ -40,6 +40,29 @@ fn half_outline(width: F64, thickness: F64) -> List<Panel> {
   List.filled_by(corners.size - 1, i => Panel { start: corners[i], end: corners[i + 1] })
 }
 
+// The copper to the right of x = 0. Its mirror image is at `mirror_volts`.
+data Copper { panels: List<Panel>, mirror_volts: F64, thickness: F64 }
+
+fn one_trace(width: F64, thickness: F64) -> Copper {
+  Copper { panels: half_outline(width, thickness), mirror_volts: 1.0, thickness }
+}
+
+// In the odd mode, a pair's traces are at opposite voltages.
+fn two_traces(width: F64, gap: F64, thickness: F64) -> Copper {
+  center = (gap + width) / 2.0
+  var panels = List<Panel>()
+  for Panel { start, end } in half_outline(width, thickness) {
+    for side in [-1.0, 1.0] {
+      panels.push(Panel {
+        start: Point { ..start, x: center + side * start.x },
+        end: Point { ..end, x: center + side * end.x },
+      })
+    }
+  }
+
+  Copper { panels, mirror_volts: -1.0, thickness }
+}
+
 // Solves linear equations, each given as its coefficients and then its right side.
 fn solve(take equations: List<List<F64>>) -> List<F64> {
   size = equations.size
@@ -56,16 +79,19 @@ fn solve(take equations: List<List<F64>>) -> List<F64> {
   List.filled_by(size, i => equations[i][size] / equations[i][i])
 }
 
-// Returns the capacitance per length, in units of the vacuum's permittivity. `potential` is 2 pi
-// times what a unit of charge on a panel causes at a point.
-fn capacitance(width: F64, thickness: F64, potential: fn(Panel, F64, F64) -> F64) -> F64 {
-  panels = half_outline(width, thickness)
-  equations = panels.map(observer => {
+// Returns the capacitance per length, in units of the vacuum's permittivity: a single trace's to
+// the planes, or that between a pair's traces. `potential` is 2 pi times what a unit of charge on a
+// panel causes at a point.
+fn Copper.capacitance(self, potential: fn(Panel, F64, F64) -> F64) -> F64 {
+  equations = @panels.map(observer => {
     Point { x, y } = observer.at(0.5)
-    panels.map(source => potential(source, x, y) + potential(source, -x, y)) + [1.0]
+    @panels.map(source => potential(source, x, y) + @mirror_volts * potential(source, -x, y))
+      + [1.0]
   })
 
-  4.0 * pi * solve(equations).sum()
+  // A single trace has this charge on each half. A pair has it on one trace, with two volts across.
+  charge = 2.0 * pi * solve(equations).sum()
+  if @mirror_volts > 0.0 { 2.0 * charge } else { charge / 2.0 }
 }
 
 // The dielectric's face and the plane reflect a charge in an endless row of images.
@@ -104,22 +130,56 @@ fn potential_between_planes(source: Panel, x: F64, y: F64, gap: F64) -> F64 {
   sum
 }
 
-fn solved_microstrip(width: F64, thickness: F64, permittivity: F64) -> F64 {
-  in_air = capacitance(width, thickness, (p, x, y) => potential_over_dielectric(p, x, y, 1.0))
-  on_board =
-    capacitance(width, thickness, (p, x, y) => potential_over_dielectric(p, x, y, permittivity))
+fn Copper.microstrip_ohms(self, permittivity: F64) -> F64 {
+  in_air = @capacitance((p, x, y) => potential_over_dielectric(p, x, y, 1.0))
+  on_board = @capacitance((p, x, y) => potential_over_dielectric(p, x, y, permittivity))
   vacuum_ohms / (in_air * on_board).sqrt()
 }
 
-fn solved_stripline(width: F64, thickness: F64, permittivity: F64) -> F64 {
-  in_air =
-    capacitance(width, thickness, (p, x, y) => potential_between_planes(p, x, y, 2.0 + thickness))
+fn Copper.stripline_ohms(self, permittivity: F64) -> F64 {
+  in_air = @capacitance((p, x, y) => potential_between_planes(p, x, y, 2.0 + @thickness))
   vacuum_ohms / (in_air * permittivity.sqrt())
+}
+
+fn solved_microstrip(width: F64, thickness: F64, permittivity: F64) -> F64 {
+  one_trace(width, thickness).microstrip_ohms(permittivity)
+}
+
+fn solved_stripline(width: F64, thickness: F64, permittivity: F64) -> F64 {
+  one_trace(width, thickness).stripline_ohms(permittivity)
+}
+
+// This takes lengths in the stackup's own unit.
+fn solved_pair(stackup: Stackup, width: F64, gap: F64) -> F64 {
+  Stackup { line, height, thickness, permittivity } = stackup
+  copper = two_traces(width / height, gap / height, thickness / height)
+  match line {
+    :microstrip => copper.microstrip_ohms(permittivity)
+    :stripline => copper.stripline_ohms(permittivity)
+  }
 }
 
 // The solver itself is checked against the exact solutions for traces of no thickness in air.
 expect solved_microstrip(1.0, 1e-6, 1.0).is_near(126.424, 0.15)
 expect solved_stripline(2.0, 1e-6, 1.0).is_near(65.354, 0.1)
+
+// These figures came from the owner's field solver.
+test "the field solver agrees with another on pairs" {
+  set_time_limit(120s)
+  (line, height, permittivity, width, gap, ohms) = each(
+    (Line.microstrip, 0.2, 4.3, 0.25, 0.2, 100.0),
+    (Line.microstrip, 0.2, 4.3, 0.25, 2.0, 120.0),
+    (Line.microstrip, 0.2, 4.3, 0.25, 0.0175, 48.7),
+    (Line.microstrip, 0.2, 4.3, 2.0, 0.15, 26.8),
+    (Line.microstrip, 0.2, 4.3, 0.02, 0.15, 186.4),
+    (Line.microstrip, 1.6, 4.3, 0.8, 0.15, 85.5),
+    (Line.microstrip, 0.025, 3.4, 0.04, 0.05, 84.7),
+    (Line.stripline, 0.2, 4.3, 0.12, 0.2, 93.9),
+    (Line.stripline, 0.2, 4.3, 0.12, 0.15, 87.6),
+  )
+  stackup = Stackup { line, height, thickness: 0.035, permittivity }
+  expect solved_pair(stackup, width, gap).is_near(ohms, ohms * 0.002)
+}
 
 // In these two tests, the copper is up to as thick as the trace is wide or the dielectric is high.
 test "microstrip agrees with the field solver across its range" {
