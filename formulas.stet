@@ -7,7 +7,7 @@
 import math { pi }
 import extra/dual { Elementary }
 
-const free_space_ohms = 376.730313412
+pub const free_space_ohms = 376.730313412
 const euler = 2.718281828459045
 
 // The effective permittivity is a fitted curve. Just below this width, far outside its range, it
