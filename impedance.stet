@@ -5,23 +5,28 @@
 //     ohms = board.impedance(0.35).ohms
 //     width = board.width_for(50.0).width
 //
-// Lengths can be in any unit, as long as they're all in the same one.
+// Lengths can be in any unit, as long as they're all in the same one. pairs.stet has the calls for
+// differential pairs.
 
 pub module
 
 must only panic explicitly
 
 import extra/dual { Elementary }
+import ./coupling
 import ./formulas
 import ./search
 
-// The formulas check nothing, so a caller may only reach them by these four calls: two that check
-// the range, and two that a program can ban. Making a helper `pub` would open a way round both.
+part pairs
+
+// The formulas check nothing, so a caller may only reach them by these calls: those that check
+// the range, and those that a program can ban. Making a helper `pub` would open a way round both.
 claim never uses formulas.microstrip except [
   Stackup.impedance,
   Stackup.width_for,
   Stackup.extrapolate_impedance,
   Stackup.extrapolate_width_for,
+  Stackup.pair_impedance,
 ]
 
 claim never uses formulas.stripline except [
@@ -29,7 +34,10 @@ claim never uses formulas.stripline except [
   Stackup.width_for,
   Stackup.extrapolate_impedance,
   Stackup.extrapolate_width_for,
+  Stackup.pair_impedance,
 ]
+
+claim never uses coupling.Fit.admittance except [Stackup.pair_impedance]
 
 // The numbers from `low` to `high`, including both.
 pub data Bounds { low: F64, high: F64 }
@@ -41,7 +49,7 @@ pub table Line | ratios: Bounds                    | permittivities: Bounds     
   stripline    | Bounds { low: 0.01, high: 20.0 }  | Bounds { low: 1.0, high: 128.0 } | 2.0
 }
 
-// Everything about a trace but its width.
+// Everything about a trace but its width, or about a pair but its width and its gap.
 pub data Stackup {
   line: Line,
   // The dielectric between the trace and the plane. A stripline has this much on each side.
@@ -74,7 +82,7 @@ fn mark(is_extrapolated: Bool) -> Str {
   if is_extrapolated { " (extrapolated)" } else { "" }
 }
 
-pub type Input = width | height | thickness | target
+pub type Input = width | height | thickness | target | gap
 
 pub type Refusal =
   // The input is zero, negative, infinite or NaN.
@@ -84,8 +92,8 @@ pub type Refusal =
   // The `ratio` is that of the `length` to the height.
   | ratio_out_of_range(length: Input, ratio: F64, valid: Bounds)
   | permittivity_out_of_range(permittivity: F64, valid: Bounds)
-  // The `length`, which is the height or the width, is too small for the copper. `allowed` is the
-  // greatest thickness that it allows.
+  // The `length`, which is the height, the width or the gap, is too small for the copper. `allowed`
+  // is the greatest thickness that it allows.
   | too_thick(length: Input, thickness: F64, allowed: F64)
   // No `sought` length that the call may use has the target impedance. They have `reachable` ohms.
   // Those are marked as extrapolated if they came from the opt-out, just as a Trace is.
@@ -151,10 +159,10 @@ pub fn Stackup.impedance(self, width: F64) -> Trace fails Refusal uses nothing {
 
   check_positive(width, :width)
   @check_physical()
-  @check_permittivity_range()
+  @check_permittivity_range(@line.permittivities)
   @check_ratio(width, :width, @line.ratios)
-  @check_thickness(@height, :height)
-  @check_thickness(width, :width)
+  @check_thickness(@height, :height, @line.max_thickness_ratio)
+  @check_thickness(width, :width, @line.max_thickness_ratio)
   @check_computable(@thickness)
   Trace { stackup: self, width, ohms: @ohms_at(width / @height), is_extrapolated: false }
 }
@@ -204,8 +212,8 @@ pub fn Stackup.width_for(self, target_ohms: F64) -> Trace fails Refusal uses not
 
   check_positive(target_ohms, :target)
   @check_physical()
-  @check_permittivity_range()
-  @check_thickness(@height, :height)
+  @check_permittivity_range(@line.permittivities)
+  @check_thickness(@height, :height, @line.max_thickness_ratio)
   @check_reach(target_ohms, @usable_ratios(), is_extrapolated: false)
 
   // The search covers all of the line's ratios, since the last digits of its answer depend on where
@@ -398,8 +406,7 @@ fn Stackup.check_physical(self) {
   }
 }
 
-fn Stackup.check_permittivity_range(self) {
-  valid = @line.permittivities
+fn Stackup.check_permittivity_range(self, valid: Bounds) {
   if not valid.has(@permittivity) { fail Refusal.permittivity_out_of_range(@permittivity, valid) }
 }
 
@@ -408,14 +415,14 @@ fn Stackup.check_ratio(self, length: F64, input: Input, valid: Bounds) {
   if not valid.has_ratio(ratio) { fail Refusal.ratio_out_of_range(input, ratio, valid) }
 }
 
-fn Stackup.check_thickness(self, length: F64, input: Input) {
-  claim if is_positive(@thickness) and is_positive(length) {
+fn Stackup.check_thickness(self, length: F64, input: Input, max_ratio: F64) {
+  claim if max_ratio == 2.0 and is_positive(@thickness) and is_positive(length) {
     if fails { not is_thin_enough(self, length, 0.0) } else { is_thin_enough(self, length, 1e-14) }
   }
 
   proof an_allowance_only_lessens(@thickness)
 
-  allowed = @line.max_thickness_ratio * length
+  allowed = max_ratio * length
   if @thickness * (1.0 - rounding_allowance) > allowed {
     fail Refusal.too_thick(input, @thickness, allowed)
   }

@@ -53,3 +53,13 @@ expect_refused 'private to its package' "$ban_all" \
   'formulas.stripline(500.0, board.thickness, 4.3)' 'import pcb/impedance/formulas'
 expect_refused 'private-field' "$no_ban" \
   'impedance.Trace { ..board.extrapolate_impedance(50.0), is_extrapolated: false }'
+
+# Nor can a caller make up a pair, change one, or pass one off as a single trace.
+expect_refused 'private to its package' "$ban_all" \
+  'coupling.differential_ohms(board.height, 0.0)' 'import pcb/impedance/coupling'
+expect_refused 'private-field' "$no_ban" \
+  'impedance.Pair { stackup: board, width: 1.0, gap: 1.0, ohms: 90.0, is_extrapolated: false }'
+expect_refused 'private-field' "$no_ban" \
+  'impedance.Pair { ..board.pair_impedance(0.25, 0.2), gap: 0.1 }'
+expect_refused 'type-mismatch' "$no_ban" 'ohms_of(board.pair_impedance(0.25, 0.2))' \
+  'fn ohms_of(trace: impedance.Trace) -> F64 { trace.ohms }'

@@ -1,5 +1,5 @@
 #!/bin/sh
-# Pins all that the package offers. Claims keep callers from the formulas except by four calls, but
+# Pins all that the package offers. Claims keep callers from the formulas except by a few calls, but
 # they can't see a new function that wraps an opt-out, or a constant that a formula worked out.
 #
 # Before you add a line below, make sure that it gives no answer from outside a formula's range.
@@ -23,7 +23,7 @@ pub table Line | ratios: Bounds                    | permittivities: Bounds     
 pub data Stackup {
 pub type Trace {
 Trace is Shown
-pub type Input = width | height | thickness | target
+pub type Input = width | height | thickness | target | gap
 pub type Refusal =
 Refusal is Shown
 pub const tolerance_ohms = 0.1
@@ -31,4 +31,11 @@ pub fn Stackup.impedance(self, width: F64) -> Trace fails Refusal
 pub fn Stackup.width_for(self, target_ohms: F64) -> Trace fails Refusal
 pub restricted fn Stackup.extrapolate_impedance(self, width: F64) -> Trace fails Refusal
 pub restricted fn Stackup.extrapolate_width_for(self, target_ohms: F64) -> Trace fails Refusal
+
+pairs.stet (part of impedance)
+pub data PairRange {
+pub const pair_range: PairRange = PairRange {
+pub type Pair {
+Pair is Shown
+pub fn Stackup.pair_impedance(self, width: F64, gap: F64) -> Pair fails Refusal
 END

@@ -1,0 +1,159 @@
+// Tests the calls for differential pairs, as a user sees them.
+
+import /impedance { Bounds, Input, Line, Pair, PairRange, Refusal, Stackup, pair_range }
+
+const outer = Stackup { line: :microstrip, height: 0.2, thickness: 0.035, permittivity: 4.3 }
+const inner = Stackup { ..outer, line: :stripline }
+
+const width_ratios = Bounds { low: 0.1, high: 10.0 }
+const gap_ratios = Bounds { low: 0.05, high: 10.0 }
+const permittivities = Bounds { low: 1.0, high: 18.0 }
+
+// Generated floats seldom land in a range, so the tests draw how far along one to go.
+type Share = Int where 0 <= it <= 1000
+
+fn along(share: Share, low: F64, high: F64) -> F64 {
+  (low * (high / low).pow(F64(share) / 1000.0)).clamp(low, high)
+}
+
+data Board { line: Line, height: Share, thickness: Share, permittivity: Share }
+
+fn Board.in_range(self) -> Stackup {
+  height = along(@height, 1e-6, 1e4)
+  thickness = height * along(@thickness, 1e-6, 2.0)
+  Stackup { line: @line, height, thickness, permittivity: along(@permittivity, 1.0, 18.0) }
+}
+
+fn length_in_range(stackup: Stackup, ratios: Bounds, share: Share) -> F64 {
+  narrowest = max(stackup.height * ratios.low, stackup.thickness * (1.0 - 1e-15) / 2.0)
+  along(share, narrowest, stackup.height * ratios.high)
+}
+
+fn refusal(call: fn() -> Pair fails Refusal) -> Refusal {
+  _ = call() catch e { return e }
+  panic("the call wasn't refused")
+}
+
+fn message(call: fn() -> Pair fails Refusal) -> Text { refusal(call).text() }
+
+expect pair_range
+  == PairRange { width_ratios, gap_ratios, permittivities, max_thickness_ratio: 2.0 }
+
+test "common pairs are close to the owner's field solver" {
+  two_layer = Stackup { ..outer, height: 1.6 }
+  flex = Stackup { ..outer, height: 0.025, permittivity: 3.4 }
+  (stackup, width, gap, ohms, tolerance) = each(
+    (outer, 0.25, 0.2, 100.0, 0.03),
+    (outer, 0.25, 0.15, 94.2, 0.03),
+    (outer, 0.25, 2.0, 120.0, 0.03),
+    (inner, 0.12, 0.2, 93.9, 0.03),
+    (inner, 0.12, 0.15, 87.6, 0.03),
+    (two_layer, 0.8, 0.15, 85.5, 0.05),
+    (flex, 0.04, 0.05, 84.7, 0.05),
+  )
+  pair = stackup.pair_impedance(width, gap)
+  expect pair.ohms.is_near(ohms, ohms * tolerance)
+  expect (pair.stackup, pair.width, pair.gap, pair.is_extrapolated) == (stackup, width, gap, false)
+}
+
+expect outer.pair_impedance(0.25, 2.0).ohms <= 2.0 * 60.36
+
+test "a pair doesn't print as a single trace does" {
+  expect "{outer.pair_impedance(width: 0.25, gap: 0.2)}" == "100.51 ohms differential"
+}
+
+test "the unit of length doesn't matter to a pair" {
+  microns = Stackup { ..outer, height: 200.0, thickness: 35.0 }
+  expect microns.pair_impedance(250.0, 150.0).ohms == outer.pair_impedance(0.25, 0.15).ohms
+}
+
+test "a refusal names the gap when it's at fault" {
+  (gap, reason, words) = each(
+    (
+      2.1,
+      Refusal.ratio_out_of_range(:gap, 10.5, gap_ratios),
+      "the gap-to-height ratio is 10.5, but the formula is valid from 0.05 to 10",
+    ),
+    (
+      0.017,
+      Refusal.too_thick(:gap, 0.035, 0.034),
+      "the gap is too small for the copper: the thickness is 0.035, and the gap allows 0.034",
+    ),
+    (0.0, Refusal.not_positive(:gap), "the gap has to be a finite number above zero"),
+    (-0.1, Refusal.not_positive(:gap), "the gap has to be a finite number above zero"),
+  )
+  expect refusal(() => outer.pair_impedance(0.25, gap)) == reason
+  expect reason.text() == words
+}
+
+test "a pair's range is narrower than a single trace's" {
+  expect refusal(() => outer.pair_impedance(0.019, each(0.15, 2.1)))
+    == :ratio_out_of_range(:width, 0.019 / 0.2, width_ratios)
+
+  ceramic = Stackup { ..outer, permittivity: 20.0 }
+  expect message(() => ceramic.pair_impedance(0.019, 0.15))
+    == "the permittivity is 20, but the formula is valid from 1 to 18"
+  expect outer.impedance(0.019) succeeds
+  expect ceramic.impedance(0.019) succeeds
+}
+
+// Each row mends the fault that the one above was refused for, and leaves the later ones.
+test "a pair's faults are refused in order" {
+  (width, gap, height, thickness, permittivity, reason) = each(
+    (0.0, 0.0, 0.0, 0.0, 0.5, Refusal.not_positive(:width)),
+    (0.01, 0.0, 0.0, 0.0, 0.5, Refusal.not_positive(:gap)),
+    (0.01, 0.01, 0.0, 0.0, 0.5, Refusal.not_positive(:height)),
+    (0.01, 0.01, 1.0, 0.0, 0.5, Refusal.not_positive(:thickness)),
+    (0.01, 0.01, 1.0, 3.0, 0.5, Refusal.impossible_permittivity),
+    (0.01, 0.01, 1.0, 3.0, 20.0, Refusal.permittivity_out_of_range(20.0, permittivities)),
+    (0.01, 0.01, 1.0, 3.0, 4.3, Refusal.ratio_out_of_range(:width, 0.01, width_ratios)),
+    (0.25, 0.01, 1.0, 3.0, 4.3, Refusal.ratio_out_of_range(:gap, 0.01, gap_ratios)),
+    (0.25, 0.1, 1.0, 3.0, 4.3, Refusal.too_thick(:height, 3.0, 2.0)),
+    (0.25, 0.1, 1.0, 1.0, 4.3, Refusal.too_thick(:width, 1.0, 0.5)),
+    (0.5, 0.1, 1.0, 1.0, 4.3, Refusal.too_thick(:gap, 1.0, 0.2)),
+    (0.5, 0.1, 1.0, 1e-60, 4.3, Refusal.not_computable),
+  )
+  stackup = Stackup { line: each(Line.all), height, thickness, permittivity }
+  expect refusal(() => stackup.pair_impedance(width, gap)) == reason
+}
+
+test "a pair's range allows for rounding, and for no more" {
+  foil = Stackup { ..each(outer, inner), height: 1.0, thickness: 0.01, permittivity: 18.0 }
+  thick = Stackup { ..foil, thickness: 2.0 }
+  for (excess, is_accepted) in [(0.0, true), (5e-16, true), (2e-15, false)] {
+    (less, more) = (1.0 - excess, 1.0 + excess)
+    (stackup, width, gap) = each(
+      (foil, 0.1 * less, 1.0),
+      (foil, 10.0 * more, 1.0),
+      (foil, 1.0, 0.05 * less),
+      (foil, 1.0, 10.0 * more),
+      (thick, less, 1.0),
+      (thick, 1.0, less),
+      (Stackup { ..foil, thickness: 2.0 * more }, 2.0, 2.0),
+    )
+    if is_accepted {
+      expect stackup.pair_impedance(width, gap) succeeds
+    } else {
+      expect stackup.pair_impedance(width, gap) fails _
+    }
+  }
+}
+
+test "across the range, impedance rises with the gap, falls with the width, and is under double" (
+  board: Board,
+  share: Share,
+) {
+  stackup = board.in_range()
+  width = length_in_range(stackup, width_ratios, share)
+  gap = length_in_range(stackup, gap_ratios, share)
+  var closer = 0.0, narrower = F64.infinity()
+  for step in 0..=50 {
+    apart = stackup.pair_impedance(width, length_in_range(stackup, gap_ratios, step * 20)).ohms
+    expect closer < apart < 2.0 * stackup.impedance(width).ohms
+    closer = apart
+
+    wider = stackup.pair_impedance(length_in_range(stackup, width_ratios, step * 20), gap).ohms
+    expect 0.0 < wider < narrower
+    narrower = wider
+  }
+}
