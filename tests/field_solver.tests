@@ -7,7 +7,6 @@ import math { pi }
 import /impedance { Line, Stackup }
 import /formulas
 
-const panels_per_side = 12
 const vacuum_ohms = 376.7303
 
 data Point { x: F64, y: F64 }
@@ -30,9 +29,13 @@ fn log_integral(along: F64, across: F64) -> F64 {
   along * along.hypot(across).ln() - along + across * along.atan2(across)
 }
 
+fn even_angles(count: Size) -> List<F64> {
+  List.filled_by(count, i => pi / 2.0 * F64(i) / F64(count))
+}
+
 // Returns the right half of the outline, with smaller panels near the corners, where charge crowds.
-fn half_outline(width: F64, thickness: F64) -> List<Panel> {
-  angles = List.filled_by(panels_per_side, i => pi / 2.0 * F64(i) / F64(panels_per_side))
+// `angles` run from 0 toward a right angle, with one for each panel on a side.
+fn half_outline(width: F64, thickness: F64, angles: [F64]) -> List<Panel> {
   corners = angles.map(a => Point { x: width / 2.0 * a.sin(), y: 1.0 })
     + angles.map(a => Point { x: width / 2.0, y: 1.0 + thickness * a.sin().powi(2) })
     + angles.map(a => Point { x: width / 2.0 * a.cos(), y: 1.0 + thickness })
@@ -44,14 +47,17 @@ fn half_outline(width: F64, thickness: F64) -> List<Panel> {
 data Copper { panels: List<Panel>, mirror_volts: F64, thickness: F64 }
 
 fn one_trace(width: F64, thickness: F64) -> Copper {
-  Copper { panels: half_outline(width, thickness), mirror_volts: 1.0, thickness }
+  Copper { panels: half_outline(width, thickness, even_angles(12)), mirror_volts: 1.0, thickness }
 }
 
 // In the odd mode, a pair's traces are at opposite voltages.
 fn two_traces(width: F64, gap: F64, thickness: F64) -> Copper {
+  // Beside a narrow gap, charge crowds still closer to the corners. With a single trace's panels,
+  // the impedance would be up to 0.8% too high.
+  angles = even_angles(24).map(a => pi / 2.0 * a.sin().powi(2))
   center = (gap + width) / 2.0
   var panels = List<Panel>()
-  for Panel { start, end } in half_outline(width, thickness) {
+  for Panel { start, end } in half_outline(width, thickness, angles) {
     for side in [-1.0, 1.0] {
       panels.push(Panel {
         start: Point { ..start, x: center + side * start.x },
@@ -230,4 +236,27 @@ test "below its range, microstrip stays within 1% of the field solver" {
   permittivity = each(1.0, 4.3, 10.0)
   solved = solved_microstrip(width, thickness, permittivity)
   expect formulas.microstrip(width, thickness, permittivity).is_near(solved, solved * 0.01)
+}
+
+// `copper` is a share of the thickest that's accepted.
+fn expect_pair_agrees(line: Line, permittivity: F64, width: F64, gap: F64, copper: F64) {
+  thickness = copper * 2.0 * min(1.0, min(width, gap))
+  stackup = Stackup { line, height: 1.0, thickness, permittivity }
+  solved = solved_pair(stackup, width, gap)
+  expect stackup.pair_impedance(width, gap).ohms.is_near(solved, solved * 0.031)
+}
+
+// These take in the range's corners, and the places between where the fit is furthest off.
+test "a microstrip pair agrees with the field solver across its range" {
+  set_time_limit(120s)
+  width = each(0.1, 0.4, 1.0, 2.5, 6.3, 10.0)
+  gap = each(0.05, 0.26, 1.0, 3.0, 10.0)
+  expect_pair_agrees(:microstrip, each(1.0, 4.3, 18.0), width, gap, each(1e-5, 0.3, 1.0))
+}
+
+test "a stripline pair agrees with the field solver across its range" {
+  set_time_limit(120s)
+  width = each(0.1, 0.4, 1.0, 2.5, 10.0)
+  gap = each(0.05, 0.12, 0.4, 1.2, 3.0, 10.0)
+  expect_pair_agrees(:stripline, each(1.0, 18.0), width, gap, each(1e-5, 0.3, 1.0))
 }
