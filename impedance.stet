@@ -12,7 +12,7 @@ pub module
 
 must only panic explicitly
 
-import extra/dual { Elementary }
+import extra/dual { Dual, Elementary }
 import ./coupling
 import ./formulas
 import ./search
@@ -27,6 +27,8 @@ claim never uses formulas.microstrip except [
   Stackup.extrapolate_impedance,
   Stackup.extrapolate_width_for,
   Stackup.pair_impedance,
+  Stackup.pair_width_for,
+  Stackup.pair_gap_for,
 ]
 
 claim never uses formulas.stripline except [
@@ -35,9 +37,15 @@ claim never uses formulas.stripline except [
   Stackup.extrapolate_impedance,
   Stackup.extrapolate_width_for,
   Stackup.pair_impedance,
+  Stackup.pair_width_for,
+  Stackup.pair_gap_for,
 ]
 
-claim never uses coupling.Fit.admittance except [Stackup.pair_impedance]
+claim never uses coupling.Fit.admittance except [
+  Stackup.pair_impedance,
+  Stackup.pair_width_for,
+  Stackup.pair_gap_for,
+]
 
 // The numbers from `low` to `high`, including both.
 pub data Bounds { low: F64, high: F64 }
@@ -124,7 +132,7 @@ Refusal is Shown {
   }
 }
 
-// How far a solved width's impedance may be from the target.
+// How far the impedance of a solved width or gap may be from the target.
 pub const tolerance_ohms = 0.1
 
 // A length's ratio to the height. The formulas take fourth powers, which overflow not far beyond.
@@ -178,7 +186,7 @@ pub fn Stackup.width_for(self, target_ohms: F64) -> Trace fails Refusal uses not
   claim if fails :out_of_reach(_, _, _, is_extrapolated) { not is_extrapolated }
   claim if succeeds { (result.ohms - target_ohms).abs() <= 0.1 }
 
-  spec reach = reach_of(self, ratios_in_range(self))
+  spec reach = reach_of(self, ratios_in_range(self, valid_ratios(@line)))
   spec is_searchable = is_physical(self, target_ohms)
     and @permittivity <= 128.0
     and is_thin_enough(self, @height, 0.0)
@@ -214,14 +222,19 @@ pub fn Stackup.width_for(self, target_ohms: F64) -> Trace fails Refusal uses not
   @check_physical()
   @check_permittivity_range(@line.permittivities)
   @check_thickness(@height, :height, @line.max_thickness_ratio)
-  @check_reach(target_ohms, @usable_ratios(), is_extrapolated: false)
+  @check_computable(@thickness)
+
+  usable = @usable_ratios(@line.ratios, @line.max_thickness_ratio)
+  check_reach(:width, target_ohms, @reach(usable), is_extrapolated: false)
 
   // The search covers all of the line's ratios, since the last digits of its answer depend on where
   // it starts. So at the narrow end, it may stop just short of the width that the copper needs.
-  found = @solve(target_ohms, @line.ratios)
+  found = @solve(ratio => @formula(ratio), target_ohms, @line.ratios)
   width = max(found, @thickness / @line.max_thickness_ratio)
   proof widening_stays_in_range(self, found, width)
-  on_target(@impedance(width), target_ohms)
+  trace = @impedance(width)
+  check_on_target(trace.ohms, target_ohms)
+  trace
 }
 
 // Like `impedance`, but evaluates the formula outside its range too, and marks the result.
@@ -283,10 +296,13 @@ pub restricted fn Stackup.extrapolate_width_for(self, target_ohms: F64) -> Trace
 
   check_positive(target_ohms, :target)
   @check_physical()
-  @check_reach(target_ohms, computable_ratios, is_extrapolated: true)
+  @check_computable(@thickness)
+  check_reach(:width, target_ohms, @reach(computable_ratios), is_extrapolated: true)
 
-  width = @solve(target_ohms, computable_ratios)
-  on_target(@extrapolated(width), target_ohms)
+  width = @solve(ratio => @formula(ratio), target_ohms, computable_ratios)
+  trace = @extrapolated(width)
+  check_on_target(trace.ohms, target_ohms)
+  trace
 }
 
 // Both opt-outs call this. If one called the other, users would have to grant the package that
@@ -299,25 +315,34 @@ fn Stackup.extrapolated(self, width: F64) -> Trace {
   Trace { stackup: self, width, ohms: @ohms_at(width / @height), is_extrapolated: true }
 }
 
-// The line's ratios, without those that are too narrow for the copper. A width that only the
-// allowance lets in can have a higher impedance than half the thickness has, so it counts too.
-fn Stackup.usable_ratios(self) -> Bounds {
-  claim identical(result, ratios_in_range(self))
+// The `valid` ratios, without those that are too narrow for the copper. A length that only the
+// allowance lets in can have another impedance than half the thickness has, so it counts too.
+fn Stackup.usable_ratios(self, valid: Bounds, max_thickness_ratio: F64) -> Bounds {
+  claim if max_thickness_ratio == 2.0 { identical(result, ratios_in_range(self, valid)) }
 
-  narrowest = @thickness * (1.0 - rounding_allowance) / @line.max_thickness_ratio
-  Bounds { ..@line.ratios, low: max(@line.ratios.low, narrowest / @height) }
+  narrowest = @thickness * (1.0 - rounding_allowance) / max_thickness_ratio
+  Bounds { ..valid, low: max(valid.low, narrowest / @height) }
 }
 
-fn Stackup.check_reach(self, target_ohms: F64, ratios: Bounds, is_extrapolated: Bool) {
-  @check_computable(@thickness)
-  reachable = Bounds { low: @ohms_at(ratios.high), high: @ohms_at(ratios.low) }
+// The impedances of the traces whose widths have these ratios to the height.
+fn Stackup.reach(self, ratios: Bounds) -> Bounds {
+  Bounds { low: @ohms_at(ratios.high), high: @ohms_at(ratios.low) }
+}
+
+fn check_reach(sought: Input, target_ohms: F64, reachable: Bounds, is_extrapolated: Bool) {
   if not reachable.has(target_ohms) {
-    fail Refusal.out_of_reach(:width, target_ohms, reachable, is_extrapolated)
+    fail Refusal.out_of_reach(sought, target_ohms, reachable, is_extrapolated)
   }
 }
 
-// Returns the width for a target, among those that have these ratios to the height.
-fn Stackup.solve(self, target_ohms: F64, ratios: Bounds) -> F64 {
+// Returns the length at which a falling curve meets its target, among those that have these ratios
+// to the height. The curve takes the ratio.
+fn Stackup.solve(
+  self,
+  curve: fn(Dual<F64, 1>) -> Dual<F64, 1>,
+  target: F64,
+  ratios: Bounds,
+) -> F64 {
   claim if ratios == valid_ratios(@line) and 1e-50 <= @height <= 1e50 {
     succeeds and @line.ratios.has_ratio(result / @height)
   }
@@ -326,14 +351,14 @@ fn Stackup.solve(self, target_ohms: F64, ratios: Bounds) -> F64 {
     succeeds and computable_ratios.has_ratio(result / @height)
   }
 
-  found = search.crossing(ratio => @formula(ratio), target_ohms, ratios.low, ratios.high)
-  width = @height * found
+  found = search.crossing(curve, target, ratios.low, ratios.high)
+  length = @height * found
   proof a_ratio_in_range_survives_scaling(@height, found, @line)
   proof a_computable_ratio_survives_scaling(@height, found)
 
-  // Below the smallest normal float, a width has too few digits to stand for the ratio.
-  if not (F64.smallest_normal() <= width <= F64.max_value()) { fail Refusal.not_computable }
-  width
+  // Below the smallest normal float, a length has too few digits to stand for the ratio.
+  if not (F64.smallest_normal() <= length <= F64.max_value()) { fail Refusal.not_computable }
+  length
 }
 
 // A solved ratio is multiplied by the height and later divided by it, and both of those round.
@@ -387,9 +412,8 @@ proof fn a_computable_ratio_survives_scaling(height: F64, ratio: F64) {
 }
 
 // The search isn't proved to converge, so each answer is put back through the formula and checked.
-fn on_target(trace: Trace, target_ohms: F64) -> Trace {
-  if not trace.ohms.is_near(target_ohms, tolerance_ohms) { search_missed() }
-  trace
+fn check_on_target(ohms: F64, target_ohms: F64) {
+  if not ohms.is_near(target_ohms, tolerance_ohms) { search_missed() }
 }
 
 fn search_missed() -> never { panic("the search missed an impedance that's within reach") }
@@ -510,9 +534,8 @@ spec fn valid_ratios(line: Line) -> Bounds {
   }
 }
 
-// The ratios of the narrowest and the widest trace that's within all three bounds.
-spec fn ratios_in_range(stackup: Stackup) -> Bounds {
-  valid = valid_ratios(stackup.line)
+// The ratios of the least and the greatest length that's `valid`, and that the copper allows.
+spec fn ratios_in_range(stackup: Stackup, valid: Bounds) -> Bounds {
   Bounds { ..valid, low: max(valid.low, stackup.thickness * (1.0 - 1e-15) / 2.0 / stackup.height) }
 }
 

@@ -1,6 +1,8 @@
 // Differential pairs: two traces of one width, side by side, with a gap from edge to edge.
 //
 //     ohms = board.pair_impedance(width: 0.25, gap: 0.2).ohms
+//     width = board.pair_width_for(gap: 0.15, target_ohms: 90.0).width
+//     gap = board.pair_gap_for(width: 0.25, target_ohms: 100.0).gap
 
 part of impedance
 
@@ -53,6 +55,75 @@ pub fn Stackup.pair_impedance(self, width: F64, gap: F64) -> Pair fails Refusal 
 
   ohms = @pair_ohms_at(width / @height, gap / @height)
   Pair { stackup: self, width, gap, ohms, is_extrapolated: false }
+}
+
+// Returns a pair with this gap, whose width is in range, and whose impedance is within
+// `tolerance_ohms` of the target.
+pub fn Stackup.pair_width_for(self, gap: F64, target_ohms: F64) -> Pair fails Refusal uses nothing {
+  @check_pair_search(gap, :gap, pair_range.gap_ratios, target_ohms)
+
+  usable = @usable_ratios(pair_range.width_ratios, pair_range.max_thickness_ratio)
+  check_reach(:width, target_ohms, @width_reach(gap, usable), is_extrapolated: false)
+
+  found = @solve_pair_width(gap, target_ohms, pair_range.width_ratios)
+  width = max(found, @thickness / pair_range.max_thickness_ratio)
+  pair = @pair_impedance(width, gap)
+  check_on_target(pair.ohms, target_ohms)
+  pair
+}
+
+// Returns a pair with this width, whose gap is in range, and whose impedance is within
+// `tolerance_ohms` of the target.
+pub fn Stackup.pair_gap_for(self, width: F64, target_ohms: F64) -> Pair fails Refusal uses nothing {
+  @check_pair_search(width, :width, pair_range.width_ratios, target_ohms)
+
+  usable = @usable_ratios(pair_range.gap_ratios, pair_range.max_thickness_ratio)
+  check_reach(:gap, target_ohms, @gap_reach(width, usable), is_extrapolated: false)
+
+  found = @solve_pair_gap(width, target_ohms, pair_range.gap_ratios)
+  gap = max(found, @thickness / pair_range.max_thickness_ratio)
+  pair = @pair_impedance(width, gap)
+  check_on_target(pair.ohms, target_ohms)
+  pair
+}
+
+// Checks all that a search was given, in the order that `pair_impedance` would.
+fn Stackup.check_pair_search(self, given: F64, input: Input, valid: Bounds, target_ohms: F64) {
+  check_positive(given, input)
+  check_positive(target_ohms, :target)
+  @check_physical()
+  @check_permittivity_range(pair_range.permittivities)
+  @check_ratio(given, input, valid)
+  @check_thickness(@height, :height, pair_range.max_thickness_ratio)
+  @check_thickness(given, input, pair_range.max_thickness_ratio)
+  @check_computable(@thickness)
+}
+
+// The impedances of the pairs with this gap, whose widths have these ratios to the height.
+fn Stackup.width_reach(self, gap: F64, ratios: Bounds) -> Bounds {
+  Bounds {
+    low: @pair_ohms_at(ratios.high, gap / @height),
+    high: @pair_ohms_at(ratios.low, gap / @height),
+  }
+}
+
+// The impedances of the pairs with this width, whose gaps have these ratios to the height.
+fn Stackup.gap_reach(self, width: F64, ratios: Bounds) -> Bounds {
+  Bounds {
+    low: @pair_ohms_at(width / @height, ratios.low),
+    high: @pair_ohms_at(width / @height, ratios.high),
+  }
+}
+
+fn Stackup.solve_pair_width(self, gap: F64, target_ohms: F64, ratios: Bounds) -> F64 {
+  gap_ratio = Dual { v: coarsened(gap / @height), d: [0.0] }
+  @solve(ratio => @pair_formula(ratio, gap_ratio), target_ohms, ratios)
+}
+
+// The impedance rises with the gap, so this follows its reciprocal, which falls.
+fn Stackup.solve_pair_gap(self, width: F64, target_ohms: F64, ratios: Bounds) -> F64 {
+  width_ratio = Dual { v: coarsened(width / @height), d: [0.0] }
+  @solve(ratio => 1.0 / @pair_formula(width_ratio, ratio), 1.0 / target_ohms, ratios)
 }
 
 fn Stackup.pair_ohms_at(self, width_ratio: F64, gap_ratio: F64) -> F64 {

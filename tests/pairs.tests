@@ -157,3 +157,169 @@ test "across the range, impedance rises with the gap, falls with the width, and 
     narrower = wider
   }
 }
+
+// This lets one test cover both solvers. `given` is the length that isn't sought.
+table Sought | input: Input | ratios: Bounds | given_input: Input | given_ratios: Bounds {
+  width      | :width       | width_ratios   | :gap               | gap_ratios
+  gap        | :gap         | gap_ratios     | :width             | width_ratios
+}
+
+fn Sought.pair(self, stackup: Stackup, given: F64, length: F64) -> Pair {
+  match self {
+    :width => stackup.pair_impedance(length, given)
+    :gap => stackup.pair_impedance(given, length)
+  }
+}
+
+fn Sought.solve(self, stackup: Stackup, given: F64, target: F64) -> Pair {
+  match self {
+    :width => stackup.pair_width_for(given, target)
+    :gap => stackup.pair_gap_for(given, target)
+  }
+}
+
+fn Sought.of(self, pair: Pair) -> F64 {
+  if self is :width { pair.width } else { pair.gap }
+}
+
+fn Sought.expect_round_trip(self, stackup: Stackup, given: F64, target: F64) {
+  pair = @solve(stackup, given, target)
+  expect @pair(stackup, given, @of(pair)) == pair
+
+  // This is far tighter than the promise, so that a weaker search shows before it matters.
+  expect pair.ohms.is_near(target, 1e-6)
+}
+
+// Expects that the reach runs between these two impedances, and returns it.
+fn Sought.expect_reach(self, stackup: Stackup, given: F64, one: F64, other: F64) -> Bounds {
+  reach = Bounds { low: min(one, other), high: max(one, other) }
+  @expect_round_trip(stackup, given, reach.low)
+  @expect_round_trip(stackup, given, reach.high)
+  for target in [reach.low.nextafter(0.0), reach.high.nextafter(F64.infinity()), 1e-300, 1e300] {
+    expect refusal(() => @solve(stackup, given, target))
+      == :out_of_reach(@input, target, reach, false)
+  }
+
+  reach
+}
+
+// Reads the two ends out of a refusal's message, as its user would, and asks for each.
+fn expect_printed_reach_is_solved(solve: fn(F64) -> Pair fails Refusal) {
+  text = message(() => solve(1e300))
+  reach = text.cut_text("only about ").1 else panic("the message has no reach")
+  [low, "to", high, ..] = reach.words().list() else panic("the reach doesn't have two ends")
+  for end in [low, high] {
+    target = end.to_float() else panic("an end isn't a number")
+    expect solve(target).ohms.is_near(target, 1e-5)
+  }
+}
+
+test "USB gets its width, and Ethernet its gap" {
+  expect 0.255 <= outer.pair_width_for(gap: 0.15, target_ohms: 90.0).width <= 0.303
+  Sought.width.expect_round_trip(outer, 0.15, 90.0)
+  expect 0.17 <= outer.pair_gap_for(width: 0.25, target_ohms: 100.0).gap <= 0.24
+  Sought.gap.expect_round_trip(outer, 0.25, 100.0)
+}
+
+test "a target that no gap reaches is told what the gaps do reach" {
+  (near, far) = (outer.pair_impedance(0.25, 0.0175), outer.pair_impedance(0.25, 2.0))
+  expect Sought.gap.expect_reach(outer, 0.25, near.ohms, far.ohms).low.is_near(48.7, 48.7 * 0.05)
+  expect message(() => outer.pair_gap_for(0.25, 125.0))
+    == "no gap in range gives 125 ohms, only about 47.81 to 120.1"
+  expect_printed_reach_is_solved(ohms => outer.pair_gap_for(0.25, ohms))
+}
+
+test "a target that no width reaches is told what the widths do reach" {
+  (wide, narrow) = (outer.pair_impedance(2.0, 0.15), outer.pair_impedance(0.02, 0.15))
+  reach = Sought.width.expect_reach(outer, 0.15, wide.ohms, narrow.ohms)
+  expect reach.low.is_near(26.8, 26.8 * 0.05) and reach.high.is_near(186.4, 186.4 * 0.05)
+  expect message(() => outer.pair_width_for(0.15, 20.0))
+    == "no width in range gives 20 ohms, only about 26.87 to 189.11"
+}
+
+expect refusal(() => outer.pair_width_for(0.017, 90.0)) == :too_thick(:gap, 0.035, 0.034)
+
+// As above, each row mends one fault. No pair has this target.
+test "solving refuses what it was given in order, and before it looks at the reach" {
+  sought = each(Sought.all)
+  (name, valid) = (sought.given_input, sought.given_ratios)
+  (given, target, height, thickness, permittivity, reason) = each(
+    (0.0, 0.0, 0.0, 0.0, 0.5, Refusal.not_positive(name)),
+    (20.0, 0.0, 0.0, 0.0, 0.5, Refusal.not_positive(:target)),
+    (20.0, 1e6, 0.0, 0.0, 0.5, Refusal.not_positive(:height)),
+    (20.0, 1e6, 1.0, 0.0, 0.5, Refusal.not_positive(:thickness)),
+    (20.0, 1e6, 1.0, 3.0, 0.5, Refusal.impossible_permittivity),
+    (20.0, 1e6, 1.0, 3.0, 20.0, Refusal.permittivity_out_of_range(20.0, permittivities)),
+    (20.0, 1e6, 1.0, 3.0, 4.3, Refusal.ratio_out_of_range(name, 20.0, valid)),
+    (0.01, 1e6, 1.0, 3.0, 4.3, Refusal.ratio_out_of_range(name, 0.01, valid)),
+    (0.25, 1e6, 1.0, 3.0, 4.3, Refusal.too_thick(:height, 3.0, 2.0)),
+    (0.25, 1e6, 1.0, 1.0, 4.3, Refusal.too_thick(name, 1.0, 0.5)),
+    (0.25, 1e6, 1.0, 1e-60, 4.3, Refusal.not_computable),
+  )
+  stackup = Stackup { line: each(Line.all), height, thickness, permittivity }
+  expect refusal(() => sought.solve(stackup, given, target)) == reason
+}
+
+test "any pair in range can be solved for, and the reach ends at the ends of the range" (
+  board: Board,
+  sought: Sought,
+  given_share: Share,
+  share: Share,
+) {
+  stackup = board.in_range()
+  given = length_in_range(stackup, sought.given_ratios, given_share)
+  ohms = [0, share, 1000].map(at => {
+    sought.pair(stackup, given, length_in_range(stackup, sought.ratios, at)).ohms
+  })
+
+  sought.expect_round_trip(stackup, given, ohms[1])
+  _ = sought.expect_reach(stackup, given, ohms[0], ohms[2])
+  expect_printed_reach_is_solved(target => sought.solve(stackup, given, target))
+}
+
+// This finds the narrowest length by trial, with half the thickness on each side of a step in the
+// ratio's rounding.
+test "a pair's reach ends at the last float that's accepted" (
+  board: Board,
+  sought: Sought,
+  share: Share,
+) {
+  unbounded = board.in_range()
+  (given, widest) = (unbounded.height, 10.0 * unbounded.height)
+  step = ((along(share, 0.11, 0.99).bits() >> 20) << 20) + (1 << 19)
+  for bits in step - 4..step + 16 {
+    stackup = Stackup { ..unbounded, thickness: 2.0 * unbounded.height * F64.from_bits(bits) }
+    var narrowest = sought.pair(stackup, given, stackup.thickness / 2.0)
+    loop {
+      length = sought.of(narrowest).nextafter(0.0)
+      narrowest = sought.pair(stackup, given, length) catch :too_thick(_, _, _) { break }
+    }
+
+    _ = sought.expect_reach(
+      stackup,
+      given,
+      narrowest.ohms,
+      sought.pair(stackup, given, widest).ohms,
+    )
+  }
+}
+
+test "at any height, both ends of a pair's range are solved for if a normal float can hold them" {
+  sought = each(Sought.all)
+  line = each(Line.all)
+  thickness = each(0.01, 0.1, 0.2, 2.0)
+  for exponent in -320..=307 {
+    height = F64.from_decimal(1, exponent)
+    stackup = Stackup { ..outer, line, height, thickness: height * thickness }
+    for length in [max(height * sought.ratios.low, stackup.thickness / 2.0), height * 10.0] {
+      if length >= F64.smallest_normal() {
+        sought.expect_round_trip(stackup, height, sought.pair(stackup, height, length).ohms)
+      } else {
+        // A length this small has few digits, and may have been rounded out of range.
+        inside = length.nextafter(2.0 * height)
+        target = sought.pair(stackup, height, inside).ohms
+        expect sought.solve(stackup, height, target) fails :not_computable
+      }
+    }
+  }
+}
