@@ -39,18 +39,22 @@ At points across all that's accepted, thickest copper included, the formulas are
 
 **The formulas haven't been compared with the two papers,** which weren't at hand. They and their ranges of ratio and permittivity were written from memory, and the field solver wouldn't show a slip in a last digit.
 
-## The opt-out
+## The opt-outs
 
 `board.extrapolate_impedance(width)` and `board.extrapolate_width_for(ohms)` ignore the ranges, for quick exploration. Their results have `is_extrapolated` set, and print as `200.00 ohms (extrapolated)`. The impedances in an `out_of_reach` refusal are marked in the same way. Both calls still refuse a dimension that's zero or negative.
 
-A fabrication check bans both in its package.stet, and then doesn't build if it calls one:
+For pairs, `extrapolate_pair_impedance`, `extrapolate_pair_width_for` and `extrapolate_pair_gap_for` do the same. Within the range, an opt-out gives the same impedances as the call that checks it.
+
+All five refuse a width, a gap or a thickness outside 10^-50 to 10^50 heights as `not_computable`, and search only those lengths. They also refuse a solved length that's too large or too small for a normal float (about 10^-308 to 10^308).
+
+A fabrication check bans them all in its package.stet, and then doesn't build if it calls one:
 
     limits src/main.stet
       nobody may use other opt-outs
 
-To ban just these two, write this line instead:
+To ban just this package's five, write this line instead:
 
-      nobody may use pcb/impedance.Stackup.extrapolate_impedance, pcb/impedance.Stackup.extrapolate_width_for
+      nobody may use pcb/impedance.Stackup.extrapolate_impedance, pcb/impedance.Stackup.extrapolate_width_for, pcb/impedance.Stackup.extrapolate_pair_impedance, pcb/impedance.Stackup.extrapolate_pair_width_for, pcb/impedance.Stackup.extrapolate_pair_gap_for
 
 ## What's proved
 

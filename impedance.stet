@@ -29,6 +29,9 @@ claim never uses formulas.microstrip except [
   Stackup.pair_impedance,
   Stackup.pair_width_for,
   Stackup.pair_gap_for,
+  Stackup.extrapolate_pair_impedance,
+  Stackup.extrapolate_pair_width_for,
+  Stackup.extrapolate_pair_gap_for,
 ]
 
 claim never uses formulas.stripline except [
@@ -39,12 +42,18 @@ claim never uses formulas.stripline except [
   Stackup.pair_impedance,
   Stackup.pair_width_for,
   Stackup.pair_gap_for,
+  Stackup.extrapolate_pair_impedance,
+  Stackup.extrapolate_pair_width_for,
+  Stackup.extrapolate_pair_gap_for,
 ]
 
 claim never uses coupling.Fit.admittance except [
   Stackup.pair_impedance,
   Stackup.pair_width_for,
   Stackup.pair_gap_for,
+  Stackup.extrapolate_pair_impedance,
+  Stackup.extrapolate_pair_width_for,
+  Stackup.extrapolate_pair_gap_for,
 ]
 
 // The numbers from `low` to `high`, including both.
@@ -104,7 +113,7 @@ pub type Refusal =
   // is the greatest thickness that it allows.
   | too_thick(length: Input, thickness: F64, allowed: F64)
   // No `sought` length that the call may use has the target impedance. They have `reachable` ohms.
-  // Those are marked as extrapolated if they came from the opt-out, just as a Trace is.
+  // Those are marked as extrapolated if they came from an opt-out, just as a Trace is.
   | out_of_reach(sought: Input, target: F64, reachable: Bounds, is_extrapolated: Bool)
   // The lengths are too extreme for 64-bit floats.
   | not_computable

@@ -87,6 +87,63 @@ pub fn Stackup.pair_gap_for(self, width: F64, target_ohms: F64) -> Pair fails Re
   pair
 }
 
+// Like `pair_impedance`, but evaluates the formula outside its range too, and marks the result.
+pub restricted fn Stackup.extrapolate_pair_impedance(self, width: F64, gap: F64) -> Pair
+    fails Refusal uses nothing {
+  weakens "The impedance may come from outside the formula's range, and be far from the truth."
+
+  @extrapolated_pair(width, gap)
+}
+
+// Like `pair_width_for`, but ignores the pair's range, and marks the result.
+pub restricted fn Stackup.extrapolate_pair_width_for(self, gap: F64, target_ohms: F64) -> Pair
+    fails Refusal uses nothing {
+  weakens "The pair may be outside the formula's range, and miss the target on a real board."
+
+  @check_extrapolated_search(gap, :gap, target_ohms)
+  check_reach(:width, target_ohms, @width_reach(gap, computable_ratios), is_extrapolated: true)
+
+  width = @solve_pair_width(gap, target_ohms, computable_ratios)
+  pair = @extrapolated_pair(width, gap)
+  check_on_target(pair.ohms, target_ohms)
+  pair
+}
+
+// Like `pair_gap_for`, but ignores the pair's range, and marks the result.
+pub restricted fn Stackup.extrapolate_pair_gap_for(self, width: F64, target_ohms: F64) -> Pair
+    fails Refusal uses nothing {
+  weakens "The pair may be outside the formula's range, and miss the target on a real board."
+
+  @check_extrapolated_search(width, :width, target_ohms)
+  check_reach(:gap, target_ohms, @gap_reach(width, computable_ratios), is_extrapolated: true)
+
+  gap = @solve_pair_gap(width, target_ohms, computable_ratios)
+  pair = @extrapolated_pair(width, gap)
+  check_on_target(pair.ohms, target_ohms)
+  pair
+}
+
+// The three opt-outs share this, for the same reason as the single trace's share `extrapolated`.
+fn Stackup.extrapolated_pair(self, width: F64, gap: F64) -> Pair {
+  check_positive(width, :width)
+  check_positive(gap, :gap)
+  @check_physical()
+  @check_computable(width)
+  @check_computable(gap)
+  @check_computable(@thickness)
+
+  ohms = @pair_ohms_at(width / @height, gap / @height)
+  Pair { stackup: self, width, gap, ohms, is_extrapolated: true }
+}
+
+fn Stackup.check_extrapolated_search(self, given: F64, input: Input, target_ohms: F64) {
+  check_positive(given, input)
+  check_positive(target_ohms, :target)
+  @check_physical()
+  @check_computable(given)
+  @check_computable(@thickness)
+}
+
 // Checks all that a search was given, in the order that `pair_impedance` would.
 fn Stackup.check_pair_search(self, given: F64, input: Input, valid: Bounds, target_ohms: F64) {
   check_positive(given, input)

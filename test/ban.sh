@@ -37,15 +37,26 @@ expect_refused() {
 
 no_ban='may run nothing'
 ban_all='nobody may use other opt-outs'
-ban_named='nobody may use pcb/impedance.Stackup.extrapolate_impedance, pcb/impedance.Stackup.extrapolate_width_for'
+ban_named=$(grep -o 'nobody may use pcb/.*' "$package/README.md")
 
 expect_prints '200.00 ohms (extrapolated)' "$no_ban" \
   'board.extrapolate_impedance(board.extrapolate_width_for(200.0).width)'
+expect_prints '20.00 ohms differential (extrapolated)' "$no_ban" \
+  'board.extrapolate_pair_impedance(board.extrapolate_pair_width_for(0.15, 20.0).width, 0.15)'
+expect_prints '30.00 ohms differential (extrapolated)' "$no_ban" \
+  'board.extrapolate_pair_gap_for(0.25, 30.0)'
 
 for ban in "$ban_all" "$ban_named"; do
   expect_prints '50.00 ohms' "$ban" 'board.impedance(board.width_for(50.0).width)'
   expect_refused '^src.*over-limits.*extrapolate_impedance' "$ban" 'board.extrapolate_impedance(50.0)'
   expect_refused '^src.*over-limits.*extrapolate_width_for' "$ban" 'board.extrapolate_width_for(200.0)'
+
+  expect_prints '100.00 ohms differential' "$ban" \
+    'board.pair_impedance(0.25, board.pair_gap_for(0.25, 100.0).gap)'
+  expect_prints '90.00 ohms differential' "$ban" 'board.pair_width_for(0.15, 90.0)'
+  for call in extrapolate_pair_impedance extrapolate_pair_width_for extrapolate_pair_gap_for; do
+    expect_refused "^src.*over-limits.*$call" "$ban" "board.$call(0.25, 90.0)"
+  done
 done
 
 # There's no way round a ban through the bare formulas, and no way to take a mark off.
@@ -61,5 +72,7 @@ expect_refused 'private-field' "$no_ban" \
   'impedance.Pair { stackup: board, width: 1.0, gap: 1.0, ohms: 90.0, is_extrapolated: false }'
 expect_refused 'private-field' "$no_ban" \
   'impedance.Pair { ..board.pair_impedance(0.25, 0.2), gap: 0.1 }'
+expect_refused 'private-field' "$no_ban" \
+  'impedance.Pair { ..board.extrapolate_pair_impedance(0.25, 2.1), is_extrapolated: false }'
 expect_refused 'type-mismatch' "$no_ban" 'ohms_of(board.pair_impedance(0.25, 0.2))' \
   'fn ohms_of(trace: impedance.Trace) -> F64 { trace.ohms }'

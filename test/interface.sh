@@ -40,4 +40,7 @@ Pair is Shown
 pub fn Stackup.pair_impedance(self, width: F64, gap: F64) -> Pair fails Refusal
 pub fn Stackup.pair_width_for(self, gap: F64, target_ohms: F64) -> Pair fails Refusal
 pub fn Stackup.pair_gap_for(self, width: F64, target_ohms: F64) -> Pair fails Refusal
+pub restricted fn Stackup.extrapolate_pair_impedance(self, width: F64, gap: F64) -> Pair fails Refusal
+pub restricted fn Stackup.extrapolate_pair_width_for(self, gap: F64, target_ohms: F64) -> Pair fails Refusal
+pub restricted fn Stackup.extrapolate_pair_gap_for(self, width: F64, target_ohms: F64) -> Pair fails Refusal
 END

@@ -323,3 +323,165 @@ test "at any height, both ends of a pair's range are solved for if a normal floa
     }
   }
 }
+
+fn Sought.extrapolate(self, stackup: Stackup, given: F64, length: F64) -> Pair {
+  match self {
+    :width => stackup.extrapolate_pair_impedance(length, given)
+    :gap => stackup.extrapolate_pair_impedance(given, length)
+  }
+}
+
+fn Sought.explore(self, stackup: Stackup, given: F64, target: F64) -> Pair {
+  match self {
+    :width => stackup.extrapolate_pair_width_for(given, target)
+    :gap => stackup.extrapolate_pair_gap_for(given, target)
+  }
+}
+
+// How far beyond the range a test goes. The widest span alone would seldom draw a likely board.
+table Span | ratios: Bounds                    | max_permittivity: F64 {
+  near     | Bounds { low: 1e-3, high: 1e3 }   | 200.0
+  far      | Bounds { low: 1e-18, high: 1e18 } | 1e12
+  widest   | Bounds { low: 1e-50, high: 1e50 } | F64.max_value()
+}
+
+fn Span.stackup(self, board: Board) -> Stackup {
+  height = along(board.height, 1e-6, 1e4)
+  permittivity = along(board.permittivity, 1.0, @max_permittivity)
+  Stackup { line: board.line, height, thickness: height * @ratio(board.thickness), permittivity }
+}
+
+fn Span.ratio(self, share: Share) -> F64 { along(share, @ratios.low, @ratios.high) }
+
+test "the opt-outs give what's refused by default, and mark it" {
+  expect "{outer.extrapolate_pair_impedance(0.25, 2.1)}"
+    == "120.16 ohms differential (extrapolated)"
+
+  wide = outer.extrapolate_pair_width_for(0.15, 20.0)
+  expect wide.width > 2.0 and wide.is_extrapolated and wide.ohms.is_near(20.0, 1e-6)
+
+  close = Stackup { ..outer, permittivity: 20.0 }.extrapolate_pair_gap_for(0.019, 20.0)
+  expect close.gap < 0.0175 and close.is_extrapolated and close.ohms.is_near(20.0, 1e-6)
+}
+
+test "no gap gives more than twice a single trace's impedance, even to the opt-out" {
+  expect outer.extrapolate_pair_gap_for(0.25, 125.0) fails :out_of_reach(:gap, _, _, true)
+  expect message(() => outer.extrapolate_pair_gap_for(0.25, 125.0))
+    == "no computable gap gives 125 ohms, only about 0.01 to 120.72 (extrapolated)"
+}
+
+test "in range, a pair's opt-out gives the same impedance, but still marks it" (
+  board: Board,
+  width_share: Share,
+  gap_share: Share,
+) {
+  stackup = board.in_range()
+  width = length_in_range(stackup, width_ratios, width_share)
+  gap = length_in_range(stackup, gap_ratios, gap_share)
+  pair = stackup.extrapolate_pair_impedance(width, gap)
+  expect pair.ohms == stackup.pair_impedance(width, gap).ohms and pair.is_extrapolated
+}
+
+test "every call for a pair refuses what can't exist, even an opt-out" {
+  bad = each(0.0, -0.0, -0.1, F64.nan(), F64.infinity())
+  sought = each(Sought.all)
+  (stackup, given, reason) = each(
+    (outer, bad, Refusal.not_positive(sought.given_input)),
+    (Stackup { ..outer, height: bad }, 0.2, Refusal.not_positive(:height)),
+    (Stackup { ..outer, thickness: bad }, 0.2, Refusal.not_positive(:thickness)),
+    (Stackup { ..outer, permittivity: bad }, 0.2, Refusal.impossible_permittivity),
+  )
+  expect refusal(() => sought.pair(stackup, given, 0.2)) == reason
+  expect refusal(() => sought.solve(stackup, given, 90.0)) == reason
+  expect refusal(() => sought.extrapolate(stackup, given, 0.2)) == reason
+  expect refusal(() => sought.explore(stackup, given, 90.0)) == reason
+  expect sought.solve(outer, 0.2, bad) fails :not_positive(:target)
+  expect sought.explore(outer, 0.2, bad) fails :not_positive(:target)
+}
+
+test "a pair's opt-outs refuse lengths that floats can't compute with" {
+  extreme = each(1.99e-51, 2.01e49)
+  sought = each(Sought.all)
+  (stackup, given) = each((outer, extreme), (Stackup { ..outer, thickness: extreme }, 0.2))
+  expect sought.extrapolate(stackup, given, 0.2) fails :not_computable
+  expect sought.explore(stackup, given, 90.0) fails :not_computable
+}
+
+// Expects the three rules of order at each of these ratios, which rise.
+fn Sought.expect_order(self, stackup: Stackup, given: F64, ratios: [F64]) {
+  pairs = ratios.map(ratio => @extrapolate(stackup, given, stackup.height * ratio))
+  for pair in pairs {
+    expect 0.0 < pair.ohms <= 2.0 * stackup.extrapolate_impedance(pair.width).ohms
+  }
+
+  ohms = pairs.map(pair => pair.ohms)
+  expect ohms.all(x => x.is_finite())
+  expect (if self is :gap { ohms } else { ohms.reversed() }).is_sorted()
+}
+
+test "an extrapolated pair keeps its order, over long steps and the very slightest" (
+  board: Board,
+  sought: Sought,
+  given_share: Share,
+  start: Share,
+) {
+  for span in Span.all {
+    stackup = span.stackup(board)
+    given = stackup.height * span.ratio(given_share)
+    sought.expect_order(stackup, given, List.filled_by(101, i => span.ratio(i * 10)))
+
+    first = span.ratio(min(start, 999))
+    for growth in [2e-16, 1e-10, 1e-6] {
+      sought.expect_order(stackup, given, List.filled_by(30, i => first * (1.0 + growth * F64(i))))
+    }
+  }
+}
+
+test "any extrapolated pair can be solved for, and the reach ends at the computable lengths" (
+  board: Board,
+  sought: Sought,
+  given_share: Share,
+  share: Share,
+) {
+  for span in Span.all {
+    stackup = span.stackup(board)
+    given = stackup.height * span.ratio(given_share)
+    ohms = [1e-50, span.ratio(share), 1e50].map(ratio => {
+      sought.extrapolate(stackup, given, stackup.height * ratio).ohms
+    })
+
+    for target in ohms {
+      pair = sought.explore(stackup, given, target)
+      expect pair.ohms.is_near(target, target * 1e-9)
+      expect sought.extrapolate(stackup, given, sought.of(pair)) == pair
+    }
+
+    reach = Bounds { low: min(ohms[0], ohms[2]), high: max(ohms[0], ohms[2]) }
+    for target in [reach.low.nextafter(0.0), reach.high.nextafter(F64.infinity())] {
+      expect refusal(() => sought.explore(stackup, given, target))
+        == :out_of_reach(sought.input, target, reach, true)
+    }
+
+    expect_printed_reach_is_solved(target => sought.explore(stackup, given, target))
+  }
+}
+
+test "any floats at all get a refusal or a pair with a finite impedance" (
+  stackup: Stackup,
+  sought: Sought,
+  given: F64,
+  x: F64,
+) {
+  for call in 0..4 {
+    pair = match call {
+      0 => sought.pair(stackup, given, x)
+      1 => sought.solve(stackup, given, x)
+      2 => sought.extrapolate(stackup, given, x)
+      else => sought.explore(stackup, given, x)
+    } catch _ {
+      continue
+    }
+
+    expect 0.0 < pair.ohms < F64.infinity()
+  }
+}
