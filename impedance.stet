@@ -240,7 +240,7 @@ pub fn Stackup.width_for(self, target_ohms: F64) -> Trace fails Refusal uses not
   // it starts. So at the narrow end, it may stop just short of the width that the copper needs.
   found = @solve(ratio => @formula(ratio), target_ohms, @line.ratios)
   width = max(found, @thickness / @line.max_thickness_ratio)
-  proof widening_stays_in_range(self, found, width)
+  proof widening_stays_in_range(self, @line.ratios, found, width)
   trace = @impedance(width)
   check_on_target(trace.ohms, target_ohms)
   trace
@@ -352,8 +352,10 @@ fn Stackup.solve(
   target: F64,
   ratios: Bounds,
 ) -> F64 {
-  claim if ratios == valid_ratios(@line) and 1e-50 <= @height <= 1e50 {
-    succeeds and @line.ratios.has_ratio(result / @height)
+  claim if succeeds { is_positive(result) }
+  claim if fails refusal { refusal == :not_computable }
+  claim if is_moderate(ratios) and 1e-50 <= @height <= 1e50 {
+    succeeds and ratios.has_ratio(result / @height)
   }
 
   claim if ratios == computable_ratios and 1e-6 <= @height <= 1e9 {
@@ -362,7 +364,7 @@ fn Stackup.solve(
 
   found = search.crossing(curve, target, ratios.low, ratios.high)
   length = @height * found
-  proof a_ratio_in_range_survives_scaling(@height, found, @line)
+  proof a_ratio_in_range_survives_scaling(@height, found, ratios)
   proof a_computable_ratio_survives_scaling(@height, found)
 
   // Below the smallest normal float, a length has too few digits to stand for the ratio.
@@ -371,41 +373,42 @@ fn Stackup.solve(
 }
 
 // A solved ratio is multiplied by the height and later divided by it, and both of those round.
-proof fn a_ratio_in_range_survives_scaling(height: F64, ratio: F64, line: Line) {
-  claim if 1e-50 <= height <= 1e50 and is_within(ratio, valid_ratios(line)) {
+proof fn a_ratio_in_range_survives_scaling(height: F64, ratio: F64, valid: Bounds) {
+  claim if 1e-50 <= height <= 1e50 and is_moderate(valid) and is_within(ratio, valid) {
     F64.smallest_normal() <= height * ratio <= F64.max_value()
-      and line.ratios.has_ratio(height * ratio / height)
+      and valid.has_ratio(height * ratio / height)
   }
 
-  if 1e-50 <= height <= 1e50 and is_within(ratio, valid_ratios(line)) {
+  if 1e-50 <= height <= 1e50 and is_moderate(valid) and is_within(ratio, valid) {
     prove 1e-53 <= height * ratio <= 1e53
+    prove ratio * 0.9999999999999994 <= height * ratio / height <= ratio * 1.0000000000000007
   }
 }
 
-proof fn widening_stays_in_range(stackup: Stackup, found: F64, width: F64) {
+proof fn widening_stays_in_range(stackup: Stackup, valid: Bounds, found: F64, length: F64) {
   spec height = stackup.height
   spec thickness = stackup.thickness
 
   require is_physical(stackup, found), is_thin_enough(stackup, height, 1e-14)
-  require width == max(found, thickness / 2.0)
+  require is_moderate(valid)
+  require length == max(found, thickness / 2.0)
 
-  claim is_positive(width)
-  claim if 1e-50 <= height <= 1e50 and stackup.line.ratios.has_ratio(found / height) {
-    stackup.line.ratios.has_ratio(width / height)
-      and thickness * (1.0 - rounding_allowance) <= 2.0 * width
+  claim is_positive(length)
+  claim if 1e-50 <= height <= 1e50 and valid.has_ratio(found / height) {
+    valid.has_ratio(length / height) and thickness * (1.0 - rounding_allowance) <= 2.0 * length
   }
 
   an_allowance_only_lessens(thickness)
   prove 0.0 <= thickness / 2.0 <= F64.max_value() / 2.0
-  prove 0.0 < found <= width < F64.infinity()
-  if 1e-50 <= height <= 1e50 and stackup.line.ratios.has_ratio(found / height) {
+  prove 0.0 < found <= length < F64.infinity()
+  if 1e-50 <= height <= 1e50 and valid.has_ratio(found / height) {
     prove thickness <= 1e51
-    prove found / height <= width / height
+    prove found / height <= length / height
     prove thickness / 2.0 / height <= 2.0
     if found < 1e-53 { prove found / height <= 1e-53 / height <= 0.002 }
     if found > 1e53 { prove found / height >= 1e53 / height >= 999.0 }
     prove 1e-53 <= found <= 1e53
-    prove thickness * (1.0 - rounding_allowance) <= 2.0 * width
+    prove thickness * (1.0 - rounding_allowance) <= 2.0 * length
   }
 }
 
@@ -541,6 +544,11 @@ spec fn valid_ratios(line: Line) -> Bounds {
     :microstrip => Bounds { low: 0.01, high: 100.0 }
     :stripline => Bounds { low: 0.01, high: 20.0 }
   }
+}
+
+// True of the ratios in each range that the package has.
+spec fn is_moderate(ratios: Bounds) -> Bool {
+  0.01 <= ratios.low <= 1.0 and 10.0 <= ratios.high <= 100.0
 }
 
 // The ratios of the least and the greatest length that's `valid`, and that the copper allows.

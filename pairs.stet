@@ -33,6 +33,13 @@ pub type Pair {
   // True if it came from an opt-out, so that nothing checked the pair's range.
   pub readonly is_extrapolated: Bool,
 }
+  claim is_physical(@stackup, @width) and is_positive(@gap)
+  claim @is_extrapolated or is_pair_in_range(@stackup, @width, @gap, 1e-14)
+  claim is_computable_beside(@stackup, @width, 1e-14) and is_computable(@stackup, @gap, 1e-14)
+  claim identical(
+    @ohms,
+    pair_formula_ohms(@stackup, @width / @stackup.height, @gap / @stackup.height),
+  )
 
 Pair is Shown {
   fn text(self) -> Text {
@@ -42,6 +49,23 @@ Pair is Shown {
 
 // Returns the pair of this width and gap, with its differential impedance.
 pub fn Stackup.pair_impedance(self, width: F64, gap: F64) -> Pair fails Refusal uses nothing {
+  claim never panics
+  claim if succeeds {
+    is_pair_of(result, self, width, gap) and not result.is_extrapolated
+  }
+
+  claim if is_physical(self, width)
+      and is_positive(gap)
+      and is_pair_in_range(self, width, gap, 0.0)
+      and is_computable(self, @thickness, 0.0) {
+    succeeds
+  }
+
+  claim if fails refusal {
+    is_true_of(refusal, self, :width, width, pair_widths())
+      or is_true_of(refusal, self, :gap, gap, pair_gaps())
+  }
+
   check_positive(width, :width)
   check_positive(gap, :gap)
   @check_physical()
@@ -60,6 +84,33 @@ pub fn Stackup.pair_impedance(self, width: F64, gap: F64) -> Pair fails Refusal 
 // Returns a pair with this gap, whose width is in range, and whose impedance is within
 // `tolerance_ohms` of the target.
 pub fn Stackup.pair_width_for(self, gap: F64, target_ohms: F64) -> Pair fails Refusal uses nothing {
+  claim terminates
+  claim never panics except [search_missed]
+  claim if succeeds { @pair_impedance(result.width, gap) succeeds }
+  claim if succeeds { identical(result, @pair_impedance(result.width, gap)) }
+  claim if succeeds { not result.is_extrapolated }
+  claim if succeeds { (result.ohms - target_ohms).abs() <= 0.1 }
+
+  spec reach = width_reach_of(self, gap, ratios_in_range(self, pair_widths()))
+  spec is_searchable = is_positive(target_ohms) and is_valid_beside(self, gap, pair_gaps())
+  spec is_height_moderate = 1e-50 <= @height <= 1e50
+
+  claim if is_searchable and is_within(target_ohms, reach) and is_height_moderate { succeeds }
+  claim if is_searchable and not is_within(target_ohms, reach) {
+    fails :out_of_reach(:width, _, _, _)
+  }
+
+  claim if fails refusal {
+    match refusal {
+      :out_of_reach(:width, target, reachable, false) =>
+        target == target_ohms and identical(reachable, reach) and not is_within(target, reach)
+      :not_positive(:target) => not is_positive(target_ohms)
+      :not_computable => not (is_computable(self, @thickness, 0.0) and is_height_moderate)
+      :ratio_out_of_range(:width, _, _) | :too_thick(:width, _, _) => not is_height_moderate
+      else => is_true_of(refusal, self, :gap, gap, pair_gaps())
+    }
+  }
+
   @check_pair_search(gap, :gap, pair_range.gap_ratios, target_ohms)
 
   usable = @usable_ratios(pair_range.width_ratios, pair_range.max_thickness_ratio)
@@ -67,6 +118,7 @@ pub fn Stackup.pair_width_for(self, gap: F64, target_ohms: F64) -> Pair fails Re
 
   found = @solve_pair_width(gap, target_ohms, pair_range.width_ratios)
   width = max(found, @thickness / pair_range.max_thickness_ratio)
+  proof widening_stays_in_range(self, pair_range.width_ratios, found, width)
   pair = @pair_impedance(width, gap)
   check_on_target(pair.ohms, target_ohms)
   pair
@@ -75,6 +127,33 @@ pub fn Stackup.pair_width_for(self, gap: F64, target_ohms: F64) -> Pair fails Re
 // Returns a pair with this width, whose gap is in range, and whose impedance is within
 // `tolerance_ohms` of the target.
 pub fn Stackup.pair_gap_for(self, width: F64, target_ohms: F64) -> Pair fails Refusal uses nothing {
+  claim terminates
+  claim never panics except [search_missed]
+  claim if succeeds { @pair_impedance(width, result.gap) succeeds }
+  claim if succeeds { identical(result, @pair_impedance(width, result.gap)) }
+  claim if succeeds { not result.is_extrapolated }
+  claim if succeeds { (result.ohms - target_ohms).abs() <= 0.1 }
+
+  spec reach = gap_reach_of(self, width, ratios_in_range(self, pair_gaps()))
+  spec is_searchable = is_positive(target_ohms) and is_valid_beside(self, width, pair_widths())
+  spec is_height_moderate = 1e-50 <= @height <= 1e50
+
+  claim if is_searchable and is_within(target_ohms, reach) and is_height_moderate { succeeds }
+  claim if is_searchable and not is_within(target_ohms, reach) {
+    fails :out_of_reach(:gap, _, _, _)
+  }
+
+  claim if fails refusal {
+    match refusal {
+      :out_of_reach(:gap, target, reachable, false) =>
+        target == target_ohms and identical(reachable, reach) and not is_within(target, reach)
+      :not_positive(:target) => not is_positive(target_ohms)
+      :not_computable => not (is_computable(self, @thickness, 0.0) and is_height_moderate)
+      :ratio_out_of_range(:gap, _, _) | :too_thick(:gap, _, _) => not is_height_moderate
+      else => is_true_of(refusal, self, :width, width, pair_widths())
+    }
+  }
+
   @check_pair_search(width, :width, pair_range.width_ratios, target_ohms)
 
   usable = @usable_ratios(pair_range.gap_ratios, pair_range.max_thickness_ratio)
@@ -82,6 +161,7 @@ pub fn Stackup.pair_gap_for(self, width: F64, target_ohms: F64) -> Pair fails Re
 
   found = @solve_pair_gap(width, target_ohms, pair_range.gap_ratios)
   gap = max(found, @thickness / pair_range.max_thickness_ratio)
+  proof widening_stays_in_range(self, pair_range.gap_ratios, found, gap)
   pair = @pair_impedance(width, gap)
   check_on_target(pair.ohms, target_ohms)
   pair
@@ -92,6 +172,27 @@ pub restricted fn Stackup.extrapolate_pair_impedance(self, width: F64, gap: F64)
     fails Refusal uses nothing {
   weakens "The impedance may come from outside the formula's range, and be far from the truth."
 
+  claim never panics
+  claim if succeeds {
+    is_pair_of(result, self, width, gap) and result.is_extrapolated
+  }
+
+  claim if is_physical(self, width)
+      and is_positive(gap)
+      and is_computable_beside(self, width, 0.0)
+      and is_computable(self, gap, 0.0) {
+    succeeds
+  }
+
+  claim if fails refusal {
+    match refusal {
+      :not_computable =>
+        not (is_computable_beside(self, width, 0.0) and is_computable(self, gap, 0.0))
+      else => names_a_bad_input(refusal, self, :width, width)
+        or names_a_bad_input(refusal, self, :gap, gap)
+    }
+  }
+
   @extrapolated_pair(width, gap)
 }
 
@@ -99,6 +200,36 @@ pub restricted fn Stackup.extrapolate_pair_impedance(self, width: F64, gap: F64)
 pub restricted fn Stackup.extrapolate_pair_width_for(self, gap: F64, target_ohms: F64) -> Pair
     fails Refusal uses nothing {
   weakens "The pair may be outside the formula's range, and miss the target on a real board."
+
+  claim terminates
+  claim never panics except [search_missed]
+  claim if succeeds { @extrapolate_pair_impedance(result.width, gap) succeeds }
+  claim if succeeds {
+    identical(result, @extrapolate_pair_impedance(result.width, gap))
+  }
+
+  claim if succeeds { result.is_extrapolated }
+  claim if succeeds { (result.ohms - target_ohms).abs() <= 0.1 }
+
+  spec reach = width_reach_of(self, gap, Bounds { low: 1e-50, high: 1e50 })
+  spec is_searchable =
+    is_positive(target_ohms) and is_physical(self, gap) and is_computable_beside(self, gap, 0.0)
+  spec is_height_moderate = 1e-6 <= @height <= 1e9
+
+  claim if is_searchable and is_within(target_ohms, reach) and is_height_moderate { succeeds }
+  claim if is_searchable and not is_within(target_ohms, reach) {
+    fails :out_of_reach(:width, _, _, _)
+  }
+
+  claim if fails refusal {
+    match refusal {
+      :out_of_reach(:width, target, reachable, true) =>
+        target == target_ohms and identical(reachable, reach) and not is_within(target, reach)
+      :not_positive(:target) => not is_positive(target_ohms)
+      :not_computable => not (is_computable_beside(self, gap, 0.0) and is_height_moderate)
+      else => names_a_bad_input(refusal, self, :gap, gap)
+    }
+  }
 
   @check_extrapolated_search(gap, :gap, target_ohms)
   check_reach(:width, target_ohms, @width_reach(gap, computable_ratios), is_extrapolated: true)
@@ -113,6 +244,36 @@ pub restricted fn Stackup.extrapolate_pair_width_for(self, gap: F64, target_ohms
 pub restricted fn Stackup.extrapolate_pair_gap_for(self, width: F64, target_ohms: F64) -> Pair
     fails Refusal uses nothing {
   weakens "The pair may be outside the formula's range, and miss the target on a real board."
+
+  claim terminates
+  claim never panics except [search_missed]
+  claim if succeeds { @extrapolate_pair_impedance(width, result.gap) succeeds }
+  claim if succeeds {
+    identical(result, @extrapolate_pair_impedance(width, result.gap))
+  }
+
+  claim if succeeds { result.is_extrapolated }
+  claim if succeeds { (result.ohms - target_ohms).abs() <= 0.1 }
+
+  spec reach = gap_reach_of(self, width, Bounds { low: 1e-50, high: 1e50 })
+  spec is_searchable =
+    is_positive(target_ohms) and is_physical(self, width) and is_computable_beside(self, width, 0.0)
+  spec is_height_moderate = 1e-6 <= @height <= 1e9
+
+  claim if is_searchable and is_within(target_ohms, reach) and is_height_moderate { succeeds }
+  claim if is_searchable and not is_within(target_ohms, reach) {
+    fails :out_of_reach(:gap, _, _, _)
+  }
+
+  claim if fails refusal {
+    match refusal {
+      :out_of_reach(:gap, target, reachable, true) =>
+        target == target_ohms and identical(reachable, reach) and not is_within(target, reach)
+      :not_positive(:target) => not is_positive(target_ohms)
+      :not_computable => not (is_computable_beside(self, width, 0.0) and is_height_moderate)
+      else => names_a_bad_input(refusal, self, :width, width)
+    }
+  }
 
   @check_extrapolated_search(width, :width, target_ohms)
   check_reach(:gap, target_ohms, @gap_reach(width, computable_ratios), is_extrapolated: true)
@@ -195,4 +356,93 @@ fn Stackup.pair_formula<T: Elementary>(self, width_ratio: T, gap_ratio: T) -> T 
 
   admittance = fit.admittance(width_ratio, gap_ratio, @thickness / @height)
   coupling.differential_ohms(@formula(width_ratio), admittance)
+}
+
+// The claims' terms. As for single traces, they repeat the limits on purpose.
+
+spec fn pair_widths() -> Bounds { Bounds { low: 0.1, high: 10.0 } }
+spec fn pair_gaps() -> Bounds { Bounds { low: 0.05, high: 10.0 } }
+
+spec fn is_pair_in_range(stackup: Stackup, width: F64, gap: F64, slack: F64) -> Bool {
+  is_in_pair_range(stackup, width, pair_widths(), slack)
+    and is_in_pair_range(stackup, gap, pair_gaps(), slack)
+}
+
+// True if the stackup and one of a pair's two lengths are in range.
+spec fn is_in_pair_range(stackup: Stackup, length: F64, valid: Bounds, slack: F64) -> Bool {
+  valid.low * (1.0 - slack) <= length / stackup.height <= valid.high * (1.0 + slack)
+    and 1.0 <= stackup.permittivity <= 18.0
+    and is_thin_enough(stackup, stackup.height, slack)
+    and is_thin_enough(stackup, length, slack)
+}
+
+// True if there's no fault in the stackup or in the length that was given.
+spec fn is_valid_beside(stackup: Stackup, given: F64, valid: Bounds) -> Bool {
+  is_physical(stackup, given)
+    and is_in_pair_range(stackup, given, valid, 0.0)
+    and is_computable(stackup, stackup.thickness, 0.0)
+}
+
+spec fn is_computable_beside(stackup: Stackup, length: F64, slack: F64) -> Bool {
+  is_computable(stackup, length, slack) and is_computable(stackup, stackup.thickness, slack)
+}
+
+spec fn is_pair_of(pair: Pair, stackup: Stackup, width: F64, gap: F64) -> Bool {
+  identical(pair.stackup, stackup) and pair.width == width and pair.gap == gap
+}
+
+spec fn fit_of(stackup: Stackup) -> coupling.Fit {
+  match stackup.line {
+    :microstrip => coupling.microstrip(stackup.permittivity)
+    :stripline => coupling.stripline(stackup.permittivity)
+  }
+}
+
+// The impedance that the line's own formula and fit give at these ratios to the height.
+spec fn pair_formula_ohms(stackup: Stackup, width: F64, gap: F64) -> F64 {
+  thickness = stackup.thickness / stackup.height
+  admittance = fit_of(stackup).admittance(coarsened(width), coarsened(gap), thickness)
+  coupling.differential_ohms(formula_ohms(stackup, width), admittance)
+}
+
+// The impedances from that of the widest of these ratios to that of the narrowest.
+spec fn width_reach_of(stackup: Stackup, gap: F64, ratios: Bounds) -> Bounds {
+  Bounds {
+    low: pair_formula_ohms(stackup, ratios.high, gap / stackup.height),
+    high: pair_formula_ohms(stackup, ratios.low, gap / stackup.height),
+  }
+}
+
+// The impedances from that of the narrowest of these ratios to that of the widest.
+spec fn gap_reach_of(stackup: Stackup, width: F64, ratios: Bounds) -> Bounds {
+  Bounds {
+    low: pair_formula_ohms(stackup, width / stackup.height, ratios.low),
+    high: pair_formula_ohms(stackup, width / stackup.height, ratios.high),
+  }
+}
+
+// True if the refusal is about a real fault in the stackup or in the length called `name`, and
+// gives the right figures.
+spec fn is_true_of(
+  refusal: Refusal,
+  stackup: Stackup,
+  name: Input,
+  length: F64,
+  valid: Bounds,
+) -> Bool {
+  match refusal {
+    :permittivity_out_of_range(value, bounds) => value == stackup.permittivity
+      and value > 18.0
+      and bounds == Bounds { low: 1.0, high: 18.0 }
+    :ratio_out_of_range(input, ratio, bounds) => input == name
+      and ratio == length / stackup.height
+      and bounds == valid
+      and not is_within(ratio, valid)
+    :too_thick(:height, thickness, allowed) =>
+      is_too_thick(stackup, stackup.height, thickness, allowed)
+    :too_thick(input, thickness, allowed) =>
+      input == name and is_too_thick(stackup, length, thickness, allowed)
+    :not_computable => not is_computable(stackup, stackup.thickness, 0.0)
+    else => names_a_bad_input(refusal, stackup, name, length)
+  }
 }
