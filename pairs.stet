@@ -358,6 +358,79 @@ fn Stackup.pair_formula<T: Elementary>(self, width_ratio: T, gap_ratio: T) -> T 
   coupling.differential_ohms(@formula(width_ratio), admittance)
 }
 
+// The three rules of order, for any results, marked or not. They rest on the single trace's
+// formula, of which it's only tested that it's finite, above zero, and falls with the width.
+
+pub proof fn moving_apart_never_lowers_the_impedance(near: Pair, far: Pair, alone: Trace) {
+  require is_one_of(alone, near), is_one_of(alone, far), is_positive(alone.ohms)
+  require near.gap <= far.gap
+
+  claim near.ohms <= far.ohms
+
+  pairs_keep_order(near, alone, far, alone)
+}
+
+pub proof fn widening_never_raises_the_impedance(
+  narrow: Pair,
+  narrow_alone: Trace,
+  wide: Pair,
+  wide_alone: Trace,
+) {
+  require is_one_of(narrow_alone, narrow), is_one_of(wide_alone, wide)
+  require 0.0 < wide_alone.ohms <= narrow_alone.ohms < F64.infinity()
+  require identical(narrow.stackup, wide.stackup),
+    narrow.gap == wide.gap,
+    narrow.width <= wide.width
+
+  claim wide.ohms <= narrow.ohms
+
+  pairs_keep_order(wide, wide_alone, narrow, narrow_alone)
+}
+
+pub proof fn a_pair_is_at_most_twice_one_trace(pair: Pair, alone: Trace) {
+  require is_one_of(alone, pair), is_positive(alone.ohms)
+
+  claim pair.ohms <= 2.0 * alone.ohms
+
+  pairs_keep_order(pair, alone, pair, alone)
+}
+
+proof fn pairs_keep_order(low: Pair, low_alone: Trace, high: Pair, high_alone: Trace) {
+  require is_one_of(low_alone, low), is_one_of(high_alone, high)
+  require 0.0 < low_alone.ohms <= high_alone.ohms < F64.infinity()
+  require identical(low.stackup, high.stackup), low.gap <= high.gap, high.width <= low.width
+
+  claim low.ohms <= high.ohms <= 2.0 * high_alone.ohms
+
+  spec stackup = low.stackup
+  spec (fit, thickness) = (fit_of(stackup), stackup.thickness / stackup.height)
+  spec (narrow, wide) =
+    (coarsened(high.width / stackup.height), coarsened(low.width / stackup.height))
+  spec (near, far) = (coarsened(low.gap / stackup.height), coarsened(high.gap / stackup.height))
+
+  coarsened_lengths_keep_order(stackup, high.width, low.width)
+  coarsened_lengths_keep_order(stackup, low.gap, high.gap)
+  coupling.fits_are_positive(stackup.permittivity)
+  coupling.wider_or_nearer_couples_more(fit, narrow, wide, near, far, thickness)
+  coupling.more_admittance_lowers_the_impedance(
+    low_alone.ohms,
+    high_alone.ohms,
+    fit.admittance(narrow, far, thickness),
+    fit.admittance(wide, near, thickness),
+  )
+}
+
+proof fn coarsened_lengths_keep_order(stackup: Stackup, less: F64, more: F64) {
+  require is_positive(stackup.height), 0.0 < less <= more < F64.infinity()
+  require is_computable(stackup, less, 1e-14), is_computable(stackup, more, 1e-14)
+
+  claim 1e-51 <= coarsened(less / stackup.height) <= coarsened(more / stackup.height) <= 1e51
+
+  rounding_keeps_widths_in_order(less, more, stackup.height)
+  coarsening_keeps_order(9e-51, less / stackup.height)
+  coarsening_keeps_order(more / stackup.height, 2e50)
+}
+
 // The claims' terms. As for single traces, they repeat the limits on purpose.
 
 spec fn pair_widths() -> Bounds { Bounds { low: 0.1, high: 10.0 } }
@@ -389,6 +462,10 @@ spec fn is_computable_beside(stackup: Stackup, length: F64, slack: F64) -> Bool 
 
 spec fn is_pair_of(pair: Pair, stackup: Stackup, width: F64, gap: F64) -> Bool {
   identical(pair.stackup, stackup) and pair.width == width and pair.gap == gap
+}
+
+spec fn is_one_of(trace: Trace, pair: Pair) -> Bool {
+  identical(trace.stackup, pair.stackup) and trace.width == pair.width
 }
 
 spec fn fit_of(stackup: Stackup) -> coupling.Fit {
