@@ -58,7 +58,7 @@ pub fn differential_ohms<T: Elementary>(alone: T, coupling: T) -> T {
   2.0 * odd_mode.min(alone)
 }
 
-// The proofs of order follow each formula one operation at a time.
+// The proofs of order. The prover needs a step wherever both operands of an operation change.
 
 pub spec fn Fit.is_positive(self) -> Bool {
   0.0 < @scale < F64.infinity()
@@ -77,10 +77,7 @@ pub proof fn fits_are_positive(permittivity: F64) {
   claim microstrip(permittivity).is_positive() and stripline(permittivity).is_positive()
 
   spec mean = (permittivity + 1.0) / 2.0
-  sums_keep_order(1.0, permittivity, 1.0, 1.0)
   sums_keep_order(permittivity, F64.max_value(), 1.0, 1.0)
-  quotients_keep_order(2.0, permittivity + 1.0, 2.0, 2.0)
-  quotients_keep_order(permittivity + 1.0, F64.max_value(), 2.0, 2.0)
   scale_is_positive(mean)
   scale_is_positive(permittivity)
   quotients_keep_order(1.66, 1.66, 1.0, mean.sqrt())
@@ -91,11 +88,6 @@ proof fn scale_is_positive(permittivity: F64) {
   require 1.0 <= permittivity < F64.infinity()
 
   claim 1.0 <= permittivity.sqrt() and 0.0 < permittivity.sqrt() / free_space_ohms < F64.infinity()
-
-  roots_keep_order(1.0, permittivity)
-  prove permittivity.sqrt() < F64.infinity()
-  quotients_keep_order(1.0, permittivity.sqrt(), free_space_ohms, free_space_ohms)
-  quotients_keep_order(permittivity.sqrt(), F64.max_value(), free_space_ohms, free_space_ohms)
 }
 
 pub proof fn wider_or_nearer_couples_more(
@@ -119,7 +111,6 @@ pub proof fn wider_or_nearer_couples_more(
   spec copper = fit.e * thickness
   prove 0.0 <= copper <= 1e52
   quotients_keep_order(1.0, 1.0, fringe_low, fringe_high)
-  quotients_keep_order(copper, copper, sides_low, sides_high)
   sums_keep_order(1.0 / fringe_high, 1.0 / fringe_low, copper / sides_high, copper / sides_low)
   products_keep_order(
     fit.scale,
@@ -136,17 +127,10 @@ proof fn fringe_divisor_keeps_order(fit: Fit, narrow: F64, wide: F64, near: F64,
 
   spec (a, b, c, d) = (fit.a, fit.b, fit.c, fit.d)
   roots_keep_order(near, far)
-  roots_keep_order(near.sqrt(), far.sqrt())
-  roots_keep_order(narrow, wide)
-  prove 1e-26 <= narrow.sqrt() and wide.sqrt() <= 1e26
-  prove 0.0 < b * near
-  products_keep_order(a, a, near.sqrt().sqrt(), far.sqrt().sqrt())
-  products_keep_order(b, b, near, far)
   sums_keep_order(a * near.sqrt().sqrt(), a * far.sqrt().sqrt(), b * near, b * far)
 
   products_keep_order(c, c, near.sqrt(), far.sqrt())
   prove 1e-53 <= d * near <= d * far <= 1e52
-  products_keep_order(d * near, d * far, near, far)
   sums_keep_order(c * near.sqrt(), c * far.sqrt(), d * near * near, d * far * far)
 
   spec (low, high) = (c * near.sqrt() + d * near * near, c * far.sqrt() + d * far * far)
@@ -164,14 +148,9 @@ proof fn sides_divisor_keeps_order(fit: Fit, near: F64, far: F64) {
 
   claim 0.0 < fit.sides_divisor(near) <= fit.sides_divisor(far)
 
-  prove 0.0 <= fit.g * near <= fit.g * far
-
   spec (low, high) = (fit.f + fit.g * near, fit.f + fit.g * far)
-  sums_keep_order(fit.f, fit.f, fit.g * near, fit.g * far)
   products_keep_order(near, far, low, high)
   sums_keep_order(1.0, 1.0, near * low, far * high)
-  products_keep_order(near, near, 1.0, 1.0 + near * low)
-  products_keep_order(near, far, 1.0 + near * low, 1.0 + far * high)
 }
 
 pub proof fn more_admittance_lowers_the_impedance(low: F64, high: F64, weak: F64, strong: F64) {
@@ -194,7 +173,6 @@ proof fn sums_keep_order(a_low: F64, a_high: F64, b_low: F64, b_high: F64) {
   claim a_low <= a_low + b_low <= a_high + b_high and b_low <= a_low + b_low
 
   prove a_low + b_low <= a_high + b_low
-  prove a_high + b_low <= a_high + b_high
 }
 
 proof fn products_keep_order(a_low: F64, a_high: F64, b_low: F64, b_high: F64) {

@@ -381,7 +381,6 @@ proof fn a_ratio_in_range_survives_scaling(height: F64, ratio: F64, valid: Bound
 
   if 1e-50 <= height <= 1e50 and is_moderate(valid) and is_within(ratio, valid) {
     prove 1e-53 <= height * ratio <= 1e53
-    prove ratio * 0.9999999999999994 <= height * ratio / height <= ratio * 1.0000000000000007
   }
 }
 

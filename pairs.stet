@@ -427,8 +427,6 @@ proof fn coarsened_lengths_keep_order(stackup: Stackup, less: F64, more: F64) {
   claim 1e-51 <= coarsened(less / stackup.height) <= coarsened(more / stackup.height) <= 1e51
 
   rounding_keeps_widths_in_order(less, more, stackup.height)
-  coarsening_keeps_order(9e-51, less / stackup.height)
-  coarsening_keeps_order(more / stackup.height, 2e50)
 }
 
 // The claims' terms. As for single traces, they repeat the limits on purpose.
