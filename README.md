@@ -1,6 +1,6 @@
 # impedance
 
-A Stet package that gives the characteristic impedance of a microstrip or stripline trace, or the width for a target impedance. It uses closed-form formulas, and refuses inputs outside the range where they're valid.
+A Stet package that gives the characteristic impedance of a microstrip or stripline trace, or the width for a target impedance. It sizes differential pairs too. It uses closed-form formulas, and refuses inputs outside the range where they're valid.
 
 Add it to your program, where DIR is this folder:
 
@@ -35,9 +35,35 @@ In code, these are `line.ratios`, `line.permittivities` and `line.max_thickness_
 
 Thicker copper is refused as `too_thick`, which names the height or the width, and gives the thickness and the most that this length allows. So the narrowest trace in range is the wider of 0.01 heights and half the thickness.
 
-At points across all that's accepted, thickest copper included, the formulas are within 2.3% of a field solver. For microstrip that's up to a permittivity of 10, and the error then grows to 4.7% at 128. For copper that's no thicker than the trace is wide or the dielectric is high, those figures are 1.5% and 3.5%. Frequency, loss, solder mask and neighboring traces aren't modeled.
+At points across all that's accepted, thickest copper included, the formulas are within 2.3% of a field solver. For microstrip that's up to a permittivity of 10, and the error then grows to 4.7% at 128. For copper that's no thicker than the trace is wide or the dielectric is high, those figures are 1.5% and 3.5%. Frequency, loss, solder mask and neighboring traces aren't modeled, apart from a pair's other trace.
 
 **The formulas haven't been compared with the two papers,** which weren't at hand. They and their ranges of ratio and permittivity were written from memory, and the field solver wouldn't show a slip in a last digit.
+
+## Differential pairs
+
+A pair is two traces of one width, side by side, with a gap from edge to edge. Its impedance is the differential one, which is twice the odd mode's. On the board above:
+
+```stet
+usb = board.pair_width_for(gap: 0.15, target_ohms: 90.0)
+Console.print("{usb.width.to_fixed(3)} gives {usb}")  // 0.279 gives 90.00 ohms differential
+
+Console.print(board.pair_gap_for(width: 0.25, target_ohms: 100.0).gap.to_fixed(3))  // 0.195
+Console.print("{board.pair_impedance(width: 0.25, gap: 0.2)}")  // 100.51 ohms differential
+```
+
+Each call returns a `Pair`, with its `width`, `gap`, `ohms`, `stackup` and `is_extrapolated`, or fails with a `Refusal`. The first field of `ratio_out_of_range` and `too_thick` is the length at fault, and that of `out_of_reach` is the one that was sought.
+
+A pair has its own range, which is the same for both lines:
+
+| Width / height | Gap / height | Permittivity | Thickness / height, thickness / width, and thickness / gap |
+|-|-|-|-|
+| 0.1 to 10 | 0.05 to 10 | 1 to 18 | up to 2 |
+
+In code, these are `pair_range.width_ratios`, `.gap_ratios`, `.permittivities` and `.max_thickness_ratio`.
+
+**The formulas for pairs were fitted for this package, and aren't published.** Each trace has the admittance that the single trace's formula gives it, plus a coupling to the other, which has one term for the fringing field and one for the copper's facing sides. coupling.stet has the closed form. Its coefficients were fitted to 4,752 pairs, solved by the method of moments as in tests/field_solver.tests, but with more panels.
+
+**The worst error measured is 3.1% for microstrip and 2.8% for stripline,** rounded up, and a typical one is about 1%. That's over those pairs, 20,000 random ones and a closer look at the worst places, which take in the corners of the range, and copper from nearly none to the thickest. The tests repeat it for 450 pairs. Outside the range, the error hasn't been measured.
 
 ## The opt-outs
 
@@ -58,14 +84,14 @@ To ban just this package's five, write this line instead:
 
 ## What's proved
 
-Of every result:
+Of every single trace:
 - Its impedance is what its own line's formula gives for its width and stackup, with the width-to-height ratio rounded to about ten digits.
 - If it isn't marked as extrapolated, its ratio and permittivity are in its line's range, and its copper is at most twice as thick as its width and its height. The opt-outs mark every result, and the other two calls mark none.
 - It has no dimension that's zero, negative, infinite or NaN, and its width and thickness are from 10^-50 to 10^50 heights.
 
 A ratio or a thickness there may be past its bound by a part in 10^14, which allows for rounding.
 
-Of the calls, where inputs only count as valid if the width and the thickness are within those limits too:
+Of the calls for single traces, where inputs only count as valid if the width and the thickness are within those limits too:
 - `impedance` and `extrapolate_impedance` answer for the width and the stackup that they were given, and never panic. Each refuses only for a reason that's true, so it accepts every valid input.
 - `impedance` blames the width for thick copper only if the height allows it. If the height doesn't, `width_for` gives `too_thick` whatever the target, unless an input is bad or the permittivity is out of range.
 - A width from `width_for` is accepted by `impedance`, which gives the same trace.
@@ -74,16 +100,31 @@ Of the calls, where inputs only count as valid if the width and the thickness ar
 - Both always end, and can only panic at the check below.
 - Rounding never gives the wider of two traces the smaller ratio.
 
-**Checked by the compiler:** every public function reaches the formulas only through those four calls.
+Of every pair, with the same allowance for rounding:
+- Its impedance is what its own line's formula and fit give for its width, gap and stackup, with both ratios rounded to about ten digits.
+- If it isn't marked as extrapolated, it's within the pair's range. The three opt-outs mark every pair and every reach, and the other three calls mark none.
+- It has no dimension that's zero, negative, infinite or NaN, and its width, gap and thickness are from 10^-50 to 10^50 heights.
+- Moving its traces apart never lowers its impedance, which is never more than twice that of one such trace alone. Widening them never raises it, unless it raises that of the trace alone. All three hold to the last bit, and under the opt-outs too, **given that the trace alone has a finite impedance above zero,** which is only tested.
 
-**Checked on every call:** a solved width is put back through the forward formula, and has to give the target within 0.1 ohm. A miss would be a bug, and would panic.
+Of the calls for pairs, with the same limits on lengths and heights as for single traces:
+- `pair_impedance` and its opt-out answer for what they were given, never panic, and accept every valid input.
+- A solved width or gap is accepted when it's put back in beside the length that was given, and gives the same pair.
+- Given valid inputs, a target is solved if it lies between the impedances at the two ends of the lengths that the call may use. Otherwise it's refused as `out_of_reach`, with those two impedances and the length that was sought.
+- Every refusal's reason is true, and so is any length that it names.
+- Solving always ends, and can only panic at the check below.
+
+**Checked by the compiler:** every public function reaches the formulas only through those ten calls.
+
+**Checked on every call:** a solved width or gap is put back through the forward formula, and has to give the target within 0.1 ohm. A miss would be a bug, and would panic.
 
 **Only tested:**
 - The formulas' values, even that they're finite and above zero. They're compared with the exact solution for a thin stripline, with a field solver in tests/, and to twelve digits with a second transcription of the equations. The last covers widths far outside the ranges, and the field solver covers microstrip down to 10^-7 heights.
 - That the formulas fall as the ratio grows, so that a wider trace never has a higher impedance, even when it's extrapolated or only one float wider. That's also why no width in range has an impedance beyond those of the two ends.
-- That the reach ends at the very narrowest width that `impedance` accepts.
-- That bad inputs, the permittivity and the ratio are refused ahead of thick copper.
+- The coupling's values. They're compared with the field solver, and to twelve digits with a second transcription.
+- That the reach ends at the very narrowest width or gap that's accepted.
+- That bad inputs, the permittivity and the ratio are refused ahead of thick copper, and the whole order of a pair's refusals.
 - That the search never misses a target within reach, so that the check above never panics.
-- That at other heights, a target within reach is refused only if a normal float can't hold the width that the search finds.
+- That at other heights, a target within reach is refused only if a normal float can't hold the length that the search finds.
 - The printed text: that it shows the mark, and that the impedances which a refusal offers can be solved for.
+- That a caller can't make up a pair, or pass one off as a trace.
 - That a program's limits can ban the opt-outs, and that the package offers nothing else, such as a wrapper round one. test/interface.sh lists all that's public.

@@ -33,4 +33,10 @@ fn main() {
 
   // The opt-out answers for that last width anyway. A fabrication check would ban this call.
   Console.print("{inner.line}: 5 mm gives {inner.extrapolate_impedance(5.0)}")
+
+  usb = outer.pair_width_for(gap: 0.15, target_ohms: 90.0)
+  Console.print("USB: {usb.width.to_fixed(3)} mm traces, {usb.gap} mm apart, give {usb}")
+
+  ethernet = outer.pair_gap_for(width: 0.25, target_ohms: 100.0)
+  Console.print("Ethernet: a gap of {ethernet.gap.to_fixed(3)} mm gives {ethernet}")
 }
