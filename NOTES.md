@@ -1,7 +1,7 @@
 # Notes
 
 ## Open questions
-None.
+- Should a spread be refused when etching takes an unmarked trace or pair out of range? The ticket lets any of them be asked, and marks the spread only if they're marked. But an unmarked answer there would break rule 1, a mark would break rule 2, and stopping at the range's end would break rule 12. So it's refused, and whoever may use an opt-out can ask that one's trace or pair.
 
 ## Rules that must always hold
 1. An answer that isn't marked as extrapolated comes from a formula whose range contains my inputs. So it never has copper more than twice as thick as its width or its height.
@@ -15,6 +15,9 @@ None.
 9. A pair's width or gap that was solved for me is accepted when I put it back in, even at the ends of its range, and gives my target within a tenth of an ohm.
 10. I'm told that a pair's target is out of reach just when no width in range, or no gap in range, reaches it beside the length that I gave.
 11. I can't make up a pair, or pass one off as a single trace.
+12. A trace or a pair that's etched anywhere within my tolerance, or exactly as drawn, has an impedance within the spread.
+13. A larger tolerance never raises the spread's lowest impedance, and never lowers its highest.
+14. A spread is marked just when its trace or pair is. Rules 1, 2, 6 and 8 hold of the etched lengths at both of its ends.
 
 ## Other rules
 - Bad inputs are refused first. Then come the permittivity, the ratio, copper that's too thick for the height, and copper that's too thick for the width. So `width_for` refuses copper that's too thick for the height before it asks whether the target is within reach.
@@ -33,3 +36,8 @@ For pairs, the rules above on reach, rounding and extreme lengths hold of the ga
 - The narrowest width in range is the wider of 0.1 heights and half the thickness, and the narrowest gap is the wider of 0.05 heights and half the thickness.
 - `not_computable` names no length, for a pair as for a single trace. Every other refusal of a length names it, and `out_of_reach` names the one that was sought.
 - Where many gaps give the target, any of them may be returned.
+
+For spreads:
+- A bad tolerance is refused first. Then comes a width, and then a gap, that etching would leave at zero or less. Then the narrowest etch is checked, and then the widest, each in the usual order.
+- Those later refusals name the width or the gap, and their figures are the etched ones.
+- The etched lengths are worked out in floats, and get no further allowance for rounding. So a tolerance that's many times what it leaves of a length may be refused at the very end of the range.
