@@ -6,7 +6,7 @@
 //     width = board.width_for(50.0).width
 //
 // Lengths can be in any unit, as long as they're all in the same one. pairs.stet has the calls for
-// differential pairs.
+// differential pairs, and spreads.stet has those for an etching tolerance.
 
 pub module
 
@@ -17,10 +17,11 @@ import ./coupling
 import ./formulas
 import ./search
 
-part pairs
+part pairs, spreads
 
 // The formulas check nothing, so a caller may only reach them by these calls: those that check
-// the range, and those that a program can ban. Making a helper `pub` would open a way round both.
+// the range, and those that a program can ban. Making a helper `pub` would open a way round both. A
+// spread checks the range too, unless it's of what an opt-out returned.
 claim never uses formulas.microstrip except [
   Stackup.impedance,
   Stackup.width_for,
@@ -32,6 +33,7 @@ claim never uses formulas.microstrip except [
   Stackup.extrapolate_pair_impedance,
   Stackup.extrapolate_pair_width_for,
   Stackup.extrapolate_pair_gap_for,
+  Trace.spread,
 ]
 
 claim never uses formulas.stripline except [
@@ -45,6 +47,7 @@ claim never uses formulas.stripline except [
   Stackup.extrapolate_pair_impedance,
   Stackup.extrapolate_pair_width_for,
   Stackup.extrapolate_pair_gap_for,
+  Trace.spread,
 ]
 
 claim never uses coupling.Fit.admittance except [
@@ -99,7 +102,7 @@ fn mark(is_extrapolated: Bool) -> Str {
   if is_extrapolated { " (extrapolated)" } else { "" }
 }
 
-pub type Input = width | height | thickness | target | gap
+pub type Input = width | height | thickness | target | gap | tolerance
 
 pub type Refusal =
   // The input is zero, negative, infinite or NaN.
@@ -314,8 +317,8 @@ pub restricted fn Stackup.extrapolate_width_for(self, target_ohms: F64) -> Trace
   trace
 }
 
-// Both opt-outs call this. If one called the other, users would have to grant the package that
-// call.
+// Both opt-outs call this, as does a marked trace's spread. If any of them called an opt-out, users
+// would have to grant the package that call.
 fn Stackup.extrapolated(self, width: F64) -> Trace {
   check_positive(width, :width)
   @check_physical()

@@ -27,12 +27,12 @@ fn Stackup.width_in_range(self, share: Share) -> F64 {
   along(share, narrowest, @height * @line.ratios.high)
 }
 
-fn refusal(call: fn() -> Trace fails Refusal) -> Refusal {
+fn refusal<T>(call: fn() -> T fails Refusal) -> Refusal {
   _ = call() catch e { return e }
   panic("the call wasn't refused")
 }
 
-fn message(call: fn() -> Trace fails Refusal) -> Text { refusal(call).text() }
+fn message<T>(call: fn() -> T fails Refusal) -> Text { refusal(call).text() }
 
 expect outer.impedance(0.35).ohms.is_near(50.7091, 1e-4)
 expect inner.impedance(0.15).ohms.is_near(48.9970, 1e-4)
@@ -604,5 +604,113 @@ test "any floats at all get a refusal or a finite impedance" (stackup: Stackup, 
     }
 
     expect 0.0 < trace.ohms < F64.infinity()
+  }
+}
+
+test "a trace's spread runs from its widest etch to its narrowest" {
+  (trace, tolerance, wide, narrow, words) = each(
+    (outer.impedance(0.35), 0.02, 0.37, 0.33, "49.16 to 52.36 ohms"),
+    (outer.impedance(0.35), 0.04, 0.39, 0.31, "47.72 to 54.14 ohms"),
+    (inner.impedance(0.15), 0.02, 0.17, 0.13, "46.41 to 51.92 ohms"),
+  )
+  spread = trace.spread(tolerance)
+  expect spread.low_ohms == trace.stackup.impedance(wide).ohms
+  expect spread.high_ohms == trace.stackup.impedance(narrow).ohms
+  expect "{spread}" == words and not spread.is_extrapolated
+}
+
+expect "{outer.width_for(50.0).spread(0.02)}" == "48.50 to 51.60 ohms"
+
+test "an extrapolated trace's spread is marked, even in range" {
+  expect "{outer.extrapolate_impedance(25.0).spread(0.5)}" == "1.39 to 1.44 ohms (extrapolated)"
+  expect outer.extrapolate_impedance(0.35).spread(0.02)
+    == Spread { ..outer.impedance(0.35).spread(0.02), is_extrapolated: true }
+}
+
+test "a trace's tolerance has to be a finite number above zero" {
+  trace = each(
+    outer.impedance(0.35),
+    outer.extrapolate_impedance(25.0),
+    outer.extrapolate_impedance(0.35),
+  )
+  bad = each(0.0, -0.0, -0.02, F64.infinity(), -F64.infinity(), F64.nan())
+  expect trace.spread(bad) fails :not_positive(:tolerance)
+  expect message(() => trace.spread(bad)) == "the tolerance has to be a finite number above zero"
+}
+
+test "a trace that etching takes out of range has a spread only if it's marked" {
+  foil = Stackup { ..outer, height: 1.0, thickness: 0.001 }
+  (stackup, width, tolerance, reason) = each(
+    (outer, 0.03125, 0.015625, Refusal.too_thick(:width, 0.035, 0.03125)),
+    (outer, 20.0, 0.5, Refusal.ratio_out_of_range(:width, 102.5, outer.line.ratios)),
+    (foil, 0.015625, 0.0078125, Refusal.ratio_out_of_range(:width, 0.0078125, foil.line.ratios)),
+    // Both ends are out of range.
+    (outer, 16.0, 15.984375, Refusal.too_thick(:width, 0.035, 0.03125)),
+  )
+  expect refusal(() => stackup.impedance(width).spread(tolerance)) == reason
+  expect stackup.extrapolate_impedance(width).spread(tolerance).is_extrapolated
+}
+
+test "a trace may be etched to the very end of the range" {
+  expect outer.impedance(0.0375).spread(0.02).high_ohms == outer.impedance(0.0175).ohms
+  expect outer.impedance(19.98).spread(0.02).low_ohms == outer.impedance(20.0).ohms
+}
+
+test "a trace that could be etched away has no spread, even if it's marked" {
+  trace = each(outer.impedance(0.35), outer.extrapolate_impedance(0.35))
+  expect trace.spread(each(0.35, 0.4, 25.0, F64.max_value())) fails :not_positive(:width)
+}
+
+test "a marked trace's spread is refused if floats can't compute with an end" {
+  (width, tolerance) = each((3e-51, 2e-51), (1.5e49, 1e49))
+  expect outer.extrapolate_impedance(width).spread(tolerance) fails :not_computable
+}
+
+// Widens the tolerance from far less than one float of the width, up to `most`. `ohms_at` is the
+// impedance of a finished width.
+fn expect_spreads_hold(trace: Trace, most: F64, ohms_at: fn(F64) -> F64 fails Refusal) {
+  var low = trace.ohms, high = trace.ohms
+  for step in 0..=40 {
+    tolerance = most * along(step * 25, 1e-20, 1.0)
+    spread = trace.spread(tolerance)
+    expect spread.is_extrapolated == trace.is_extrapolated
+    expect 0.0 < spread.low_ohms <= low and high <= spread.high_ohms < F64.infinity()
+    low = spread.low_ohms
+    high = spread.high_ohms
+
+    for share in [-1.0, -0.999999, -0.5, 0.0, 0.5, 0.999999, 1.0] {
+      expect low <= ohms_at(trace.width + share * tolerance) <= high
+    }
+  }
+}
+
+test "a spread holds every etch, and never shrinks as the tolerance grows" (
+  board: Board,
+  share: Share,
+) {
+  stackup = board.in_range()
+  trace = stackup.impedance(stackup.width_in_range(share.clamp(1, 999)))
+  room = min(trace.width - stackup.width_in_range(0), stackup.width_in_range(1000) - trace.width)
+  expect_spreads_hold(trace, 0.999 * room, width => stackup.impedance(width).ohms)
+}
+
+test "a marked spread holds every etch, and never shrinks as the tolerance grows" (
+  board: Board,
+  share: Share,
+) {
+  for stackup in [board.maybe_too_thick(), board.anywhere()] {
+    trace = stackup.extrapolate_impedance(stackup.height * along(share, 1e-46, 1e49))
+    expect_spreads_hold(
+      trace,
+      0.999 * trace.width,
+      width => stackup.extrapolate_impedance(width).ohms,
+    )
+  }
+}
+
+test "any tolerance at all gets a refusal or a spread around the trace" (tolerance: F64) {
+  for trace in [outer.impedance(0.35), inner.extrapolate_impedance(1e30)] {
+    spread = trace.spread(tolerance) catch _ { continue }
+    expect 0.0 < spread.low_ohms <= trace.ohms <= spread.high_ohms < F64.infinity()
   }
 }

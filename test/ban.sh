@@ -50,6 +50,9 @@ for ban in "$ban_all" "$ban_named"; do
   expect_prints '50.00 ohms' "$ban" 'board.impedance(board.width_for(50.0).width)'
   expect_refused '^src.*over-limits.*extrapolate_impedance' "$ban" 'board.extrapolate_impedance(50.0)'
   expect_refused '^src.*over-limits.*extrapolate_width_for' "$ban" 'board.extrapolate_width_for(200.0)'
+  expect_prints '48.50 to 51.60 ohms' "$ban" 'board.width_for(50.0).spread(0.02)'
+  expect_refused '^src.*over-limits.*extrapolate_impedance' "$ban" \
+    'board.extrapolate_impedance(25.0).spread(0.5)'
 
   expect_prints '100.00 ohms differential' "$ban" \
     'board.pair_impedance(0.25, board.pair_gap_for(0.25, 100.0).gap)'
@@ -64,6 +67,8 @@ expect_refused 'private to its package' "$ban_all" \
   'formulas.stripline(500.0, board.thickness, 4.3)' 'import pcb/impedance/formulas'
 expect_refused 'private-field' "$no_ban" \
   'impedance.Trace { ..board.extrapolate_impedance(50.0), is_extrapolated: false }'
+expect_refused 'private-field' "$no_ban" \
+  'impedance.Spread { ..board.extrapolate_impedance(25.0).spread(0.5), is_extrapolated: false }'
 
 # Nor can a caller make up a pair, change one, or pass one off as a single trace.
 expect_refused 'private to its package' "$ban_all" \

@@ -23,7 +23,7 @@ pub table Line | ratios: Bounds                    | permittivities: Bounds     
 pub data Stackup {
 pub type Trace {
 Trace is Shown
-pub type Input = width | height | thickness | target | gap
+pub type Input = width | height | thickness | target | gap | tolerance
 pub type Refusal =
 Refusal is Shown
 pub const tolerance_ohms = 0.1
@@ -43,4 +43,9 @@ pub fn Stackup.pair_gap_for(self, width: F64, target_ohms: F64) -> Pair fails Re
 pub restricted fn Stackup.extrapolate_pair_impedance(self, width: F64, gap: F64) -> Pair fails Refusal
 pub restricted fn Stackup.extrapolate_pair_width_for(self, gap: F64, target_ohms: F64) -> Pair fails Refusal
 pub restricted fn Stackup.extrapolate_pair_gap_for(self, width: F64, target_ohms: F64) -> Pair fails Refusal
+
+spreads.stet (part of impedance)
+pub type Spread {
+Spread is Shown
+pub fn Trace.spread(self, tolerance: F64) -> Spread fails Refusal
 END
