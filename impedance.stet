@@ -34,6 +34,7 @@ claim never uses formulas.microstrip except [
   Stackup.extrapolate_pair_width_for,
   Stackup.extrapolate_pair_gap_for,
   Trace.spread,
+  Pair.spread,
 ]
 
 claim never uses formulas.stripline except [
@@ -48,6 +49,7 @@ claim never uses formulas.stripline except [
   Stackup.extrapolate_pair_width_for,
   Stackup.extrapolate_pair_gap_for,
   Trace.spread,
+  Pair.spread,
 ]
 
 claim never uses coupling.Fit.admittance except [
@@ -57,6 +59,7 @@ claim never uses coupling.Fit.admittance except [
   Stackup.extrapolate_pair_impedance,
   Stackup.extrapolate_pair_width_for,
   Stackup.extrapolate_pair_gap_for,
+  Pair.spread,
 ]
 
 // The numbers from `low` to `high`, including both.

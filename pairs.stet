@@ -284,7 +284,7 @@ pub restricted fn Stackup.extrapolate_pair_gap_for(self, width: F64, target_ohms
   pair
 }
 
-// The three opt-outs share this, for the same reason as the single trace's share `extrapolated`.
+// The three opt-outs and a marked pair's spread share this, for the reason given at `extrapolated`.
 fn Stackup.extrapolated_pair(self, width: F64, gap: F64) -> Pair {
   check_positive(width, :width)
   check_positive(gap, :gap)

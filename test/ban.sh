@@ -57,6 +57,8 @@ for ban in "$ban_all" "$ban_named"; do
   expect_prints '100.00 ohms differential' "$ban" \
     'board.pair_impedance(0.25, board.pair_gap_for(0.25, 100.0).gap)'
   expect_prints '90.00 ohms differential' "$ban" 'board.pair_width_for(0.15, 90.0)'
+  expect_prints '84.42 to 95.66 ohms differential' "$ban" \
+    'board.pair_width_for(0.15, 90.0).spread(0.02)'
   for call in extrapolate_pair_impedance extrapolate_pair_width_for extrapolate_pair_gap_for; do
     expect_refused "^src.*over-limits.*$call" "$ban" "board.$call(0.25, 90.0)"
   done
@@ -79,5 +81,7 @@ expect_refused 'private-field' "$no_ban" \
   'impedance.Pair { ..board.pair_impedance(0.25, 0.2), gap: 0.1 }'
 expect_refused 'private-field' "$no_ban" \
   'impedance.Pair { ..board.extrapolate_pair_impedance(0.25, 2.1), is_extrapolated: false }'
+expect_refused 'private-field' "$no_ban" \
+  'impedance.Spread { ..board.pair_impedance(0.25, 0.2).spread(0.02), is_differential: false }'
 expect_refused 'type-mismatch' "$no_ban" 'ohms_of(board.pair_impedance(0.25, 0.2))' \
   'fn ohms_of(trace: impedance.Trace) -> F64 { trace.ohms }'

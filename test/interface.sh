@@ -48,4 +48,5 @@ spreads.stet (part of impedance)
 pub type Spread {
 Spread is Shown
 pub fn Trace.spread(self, tolerance: F64) -> Spread fails Refusal
+pub fn Pair.spread(self, tolerance: F64) -> Spread fails Refusal
 END
