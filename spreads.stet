@@ -121,7 +121,114 @@ fn Pair.etched_to(self, width: F64, gap: F64) -> Pair {
   }
 }
 
+// The two rules of a spread, for any trace or pair, marked or not. Like the pair's rules of order,
+// they rest on what's only tested of the single trace's formula.
+
+// `growth` is how much wider than drawn it was etched, and may be negative or zero.
+pub proof fn a_spread_holds_every_etch(drawn: Trace, tolerance: F64, etched: Trace, growth: F64) {
+  require falls_with_width(drawn.stackup), drawn.spread(tolerance) succeeds
+  require -tolerance <= growth <= tolerance
+  require identical(etched.stackup, drawn.stackup), etched.width == drawn.width + growth
+
+  claim holds(drawn.spread(tolerance), etched.ohms) and holds(drawn.spread(tolerance), drawn.ohms)
+
+  etching_keeps_order(drawn.width, tolerance, growth)
+}
+
+pub proof fn more_tolerance_never_shrinks_a_spread(drawn: Trace, less: F64, more: F64) {
+  require falls_with_width(drawn.stackup), less <= more
+  require drawn.spread(less) succeeds, drawn.spread(more) succeeds
+
+  claim drawn.spread(more).low_ohms <= drawn.spread(less).low_ohms
+  claim drawn.spread(less).high_ohms <= drawn.spread(more).high_ohms
+
+  etching_keeps_order(drawn.width, more, less)
+}
+
+pub proof fn a_pairs_spread_holds_every_etch(
+  drawn: Pair,
+  tolerance: F64,
+  etched: Pair,
+  growth: F64,
+) {
+  require falls_with_width(drawn.stackup), drawn.spread(tolerance) succeeds
+  require -tolerance <= growth <= tolerance
+  require is_pair_of(etched, drawn.stackup, drawn.width + growth, drawn.gap - growth)
+
+  claim holds(drawn.spread(tolerance), etched.ohms) and holds(drawn.spread(tolerance), drawn.ohms)
+
+  etching_keeps_order(drawn.width, tolerance, growth)
+  etching_keeps_order(drawn.gap, tolerance, growth)
+  a_pair_between_the_ends_is_held(drawn, tolerance, etched)
+  a_pair_between_the_ends_is_held(drawn, tolerance, drawn)
+}
+
+pub proof fn more_tolerance_never_shrinks_a_pairs_spread(drawn: Pair, less: F64, more: F64) {
+  require falls_with_width(drawn.stackup), less <= more
+  require drawn.spread(less) succeeds, drawn.spread(more) succeeds
+
+  claim drawn.spread(more).low_ohms <= drawn.spread(less).low_ohms
+  claim drawn.spread(less).high_ohms <= drawn.spread(more).high_ohms
+
+  etching_keeps_order(drawn.width, more, less)
+  etching_keeps_order(drawn.gap, more, less)
+  a_pair_between_the_ends_is_held(
+    drawn,
+    more,
+    drawn.etched_to(drawn.width + less, drawn.gap - less),
+  )
+  a_pair_between_the_ends_is_held(
+    drawn,
+    more,
+    drawn.etched_to(drawn.width - less, drawn.gap + less),
+  )
+}
+
+proof fn a_pair_between_the_ends_is_held(drawn: Pair, tolerance: F64, pair: Pair) {
+  require falls_with_width(drawn.stackup), drawn.spread(tolerance) succeeds
+  require identical(pair.stackup, drawn.stackup)
+  require drawn.width - tolerance <= pair.width <= drawn.width + tolerance
+  require drawn.gap - tolerance <= pair.gap <= drawn.gap + tolerance
+
+  claim holds(drawn.spread(tolerance), pair.ohms)
+
+  spec narrowest = drawn.etched_to(drawn.width - tolerance, drawn.gap + tolerance)
+  spec widest = drawn.etched_to(drawn.width + tolerance, drawn.gap - tolerance)
+  pairs_keep_order(widest, one_trace_of(widest), pair, one_trace_of(pair))
+  pairs_keep_order(pair, one_trace_of(pair), narrowest, one_trace_of(narrowest))
+}
+
+// Rounding never takes a length past either end of its tolerance.
+proof fn etching_keeps_order(length: F64, tolerance: F64, growth: F64) {
+  require is_positive(length), is_positive(tolerance), -tolerance <= growth <= tolerance
+
+  claim length - tolerance <= length + growth <= length + tolerance
+  claim length - tolerance <= length - growth <= length + tolerance
+  claim length - tolerance <= length <= length + tolerance
+
+  prove length - tolerance == length + -tolerance and length - growth == length + -growth
+  prove length + -tolerance <= length + growth <= length + tolerance
+  prove -tolerance <= -growth <= tolerance
+  prove length + -tolerance <= length + -growth <= length + tolerance
+}
+
 // The claims' terms.
+
+spec fn holds(spread: Spread, ohms: F64) -> Bool { spread.low_ohms <= ohms <= spread.high_ohms }
+
+// True if a single trace's impedance is finite and above zero, and never rises with its width.
+spec fn falls_with_width(stackup: Stackup) -> Bool {
+  every narrow: F64, wide: F64 {
+    if 0.0 < narrow <= wide
+        and is_computable(stackup, narrow, 1e-14)
+        and is_computable(stackup, wide, 1e-14) {
+      0.0
+        < formula_ohms(stackup, wide / stackup.height)
+        <= formula_ohms(stackup, narrow / stackup.height)
+        < F64.infinity()
+    }
+  }
+}
 
 // True if the trace could have this width instead: one in range, or if it's marked, any that floats
 // can compute with.
@@ -137,4 +244,9 @@ spec fn allows_lengths(pair: Pair, width: F64, gap: F64, slack: F64) -> Bool {
     and is_computable_beside(pair.stackup, width, slack)
     and is_computable(pair.stackup, gap, slack)
     and (pair.is_extrapolated or is_pair_in_range(pair.stackup, width, gap, slack))
+}
+
+spec fn one_trace_of(pair: Pair) -> Trace {
+  ohms = formula_ohms(pair.stackup, pair.width / pair.stackup.height)
+  Trace { stackup: pair.stackup, width: pair.width, ohms, is_extrapolated: true }
 }
