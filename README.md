@@ -1,6 +1,6 @@
 # impedance
 
-A Stet package that gives the characteristic impedance of a microstrip or stripline trace, or the width for a target impedance. It sizes differential pairs too. It uses closed-form formulas, and refuses inputs outside the range where they're valid.
+A Stet package that gives the characteristic impedance of a microstrip or stripline trace, or the width for a target impedance. It sizes differential pairs too, and gives the spread of impedance for an etching tolerance. It uses closed-form formulas, and refuses inputs outside the range where they're valid.
 
 Add it to your program, where DIR is this folder:
 
@@ -65,6 +65,22 @@ In code, these are `pair_range.width_ratios`, `.gap_ratios`, `.permittivities` a
 
 **The worst error measured is 3.1% for microstrip and 2.8% for stripline,** rounded up, and a typical one is about 1%. That's over those pairs, 20,000 random ones and a closer look at the worst places, which take in the corners of the range, and copper from nearly none to the thickest. The tests repeat it for 450 pairs. Outside the range, the error hasn't been measured.
 
+## Etching tolerance
+
+Any trace or pair can be asked for its spread. The tolerance is the most by which the finished width differs from the drawn one, either way, in the stackup's unit. With the board and the USB pair above:
+
+```stet
+Console.print("{board.width_for(50.0).spread(tolerance: 0.02)}")  // 48.50 to 51.60 ohms
+Console.print("{usb.spread(tolerance: 0.02)}")  // 84.42 to 95.66 ohms differential
+```
+
+The lowest impedance is at the width plus the tolerance, and the highest at the width less it. A pair's traces keep their centers, so its gap shrinks by as much as its width grows. The stackup doesn't vary.
+
+Each call returns a `Spread`, with its unrounded `low_ohms` and `high_ohms`, `is_differential` and `is_extrapolated`. It's marked just when its trace or pair is, so a check that bans the opt-outs can still ask for spreads. It fails with a `Refusal` if:
+- The tolerance is zero, negative, infinite or NaN. That's `not_positive(:tolerance)`, and comes first.
+- Etching would leave no width, or no gap. That's `not_positive(:width)` or `not_positive(:gap)`, even for a marked trace or pair.
+- **Etching would take an unmarked trace or pair out of range.** The refusal is the one that `impedance` or `pair_impedance` gives for the etched lengths. To explore there, ask an opt-out's trace or pair, whose etched lengths only have to be within the opt-outs' limits below.
+
 ## The opt-outs
 
 `board.extrapolate_impedance(width)` and `board.extrapolate_width_for(ohms)` ignore the ranges, for quick exploration. Their results have `is_extrapolated` set, and print as `200.00 ohms (extrapolated)`. The impedances in an `out_of_reach` refusal are marked in the same way. Both calls still refuse a dimension that's zero or negative.
@@ -113,7 +129,13 @@ Of the calls for pairs, with the same limits on lengths and heights as for singl
 - Every refusal's reason is true, and so is any length that it names.
 - Solving always ends, and can only panic at the check below.
 
-**Checked by the compiler:** every public function reaches the formulas only through those ten calls.
+Of the spreads of traces and pairs, with the same allowance for rounding:
+- The two impedances are the formula's at the two ends of the tolerance, with a pair's gap moving against its width.
+- A spread is marked just when its trace or pair is, and is differential just when it's a pair's. At both ends, the lengths are above zero and computable, and in range unless it's marked.
+- The tolerance is refused as bad just when it is, ahead of any other refusal. With a good tolerance, and such lengths at both ends, a spread is always given. Neither call panics.
+- A trace or a pair that's etched anywhere within the tolerance, or as drawn, has an impedance within the spread. A larger tolerance, unless it's refused, never raises the lowest impedance or lowers the highest. Both hold to the last bit, marked or not, **given that a single trace's impedance on that stackup is finite, above zero and never rises with its width,** which is only tested.
+
+**Checked by the compiler:** every public function reaches the formulas only through those ten calls and the two for spreads.
 
 **Checked on every call:** a solved width or gap is put back through the forward formula, and has to give the target within 0.1 ohm. A miss would be a bug, and would panic.
 
@@ -123,8 +145,9 @@ Of the calls for pairs, with the same limits on lengths and heights as for singl
 - The coupling's values. They're compared with the field solver, and to twelve digits with a second transcription.
 - That the reach ends at the very narrowest width or gap that's accepted.
 - That bad inputs, the permittivity and the ratio are refused ahead of thick copper, and the whole order of a pair's refusals.
+- Which refusal a spread gets when its tolerance is good, but an etched length isn't.
 - That the search never misses a target within reach, so that the check above never panics.
 - That at other heights, a target within reach is refused only if a normal float can't hold the length that the search finds.
 - The printed text: that it shows the mark, and that the impedances which a refusal offers can be solved for.
-- That a caller can't make up a pair, or pass one off as a trace.
+- That a caller can't make up a pair, pass one off as a trace, or change a spread.
 - That a program's limits can ban the opt-outs, and that the package offers nothing else, such as a wrapper round one. test/interface.sh lists all that's public.

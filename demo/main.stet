@@ -36,6 +36,7 @@ fn main() {
 
   usb = outer.pair_width_for(gap: 0.15, target_ohms: 90.0)
   Console.print("USB: {usb.width.to_fixed(3)} mm traces, {usb.gap} mm apart, give {usb}")
+  Console.print("USB: etched to within 0.02 mm, they give {usb.spread(tolerance: 0.02)}")
 
   ethernet = outer.pair_gap_for(width: 0.25, target_ohms: 100.0)
   Console.print("Ethernet: a gap of {ethernet.gap.to_fixed(3)} mm gives {ethernet}")

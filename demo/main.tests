@@ -12,6 +12,7 @@ test "the demo sizes traces, explains its refusals and marks what it extrapolate
     "stripline: the width-to-height ratio is 25, but the formula is valid from 0.01 to 20",
     "stripline: 5 mm gives 3.50 ohms (extrapolated)",
     "USB: 0.279 mm traces, 0.15 mm apart, give 90.00 ohms differential",
+    "USB: etched to within 0.02 mm, they give 84.42 to 95.66 ohms differential",
     "Ethernet: a gap of 0.195 mm gives 100.00 ohms differential",
   ]
 }
