@@ -160,7 +160,7 @@ pub proof fn a_pairs_spread_holds_every_etch(
   etching_keeps_order(drawn.width, tolerance, growth)
   etching_keeps_order(drawn.gap, tolerance, growth)
   a_pair_between_the_ends_is_held(drawn, tolerance, etched)
-  a_pair_between_the_ends_is_held(drawn, tolerance, drawn)
+  a_pair_between_the_ends_is_held(drawn, tolerance, drawn)  // It may be etched exactly as drawn.
 }
 
 pub proof fn more_tolerance_never_shrinks_a_pairs_spread(drawn: Pair, less: F64, more: F64) {
