@@ -74,7 +74,7 @@ Console.print("{board.width_for(50.0).spread(tolerance: 0.02)}")  // 48.50 to 51
 Console.print("{usb.spread(tolerance: 0.02)}")  // 84.42 to 95.66 ohms differential
 ```
 
-The lowest impedance is at the width plus the tolerance, and the highest at the width less it. A pair's traces keep their centers, so its gap shrinks by as much as its width grows. The stackup doesn't vary.
+The lowest impedance is at the width plus the tolerance, and the highest at the width less it. A pair's traces keep their centers, so its gap shrinks by as much as its width grows. The stackup doesn't vary. **A spread doesn't include the formulas' own error,** so leave room for that too when you compare it with your limits.
 
 Each call returns a `Spread`, with its unrounded `low_ohms` and `high_ohms`, `is_differential` and `is_extrapolated`. It's marked just when its trace or pair is, so a check that bans the opt-outs can still ask for spreads. It fails with a `Refusal` if:
 - The tolerance is zero, negative, infinite or NaN. That's `not_positive(:tolerance)`, and comes first.
@@ -100,54 +100,50 @@ To ban just this package's five, write this line instead:
 
 ## What's proved
 
-Of every single trace:
-- Its impedance is what its own line's formula gives for its width and stackup, with the width-to-height ratio rounded to about ten digits.
-- If it isn't marked as extrapolated, its ratio and permittivity are in its line's range, and its copper is at most twice as thick as its width and its height. The opt-outs mark every result, and the other two calls mark none.
-- It has no dimension that's zero, negative, infinite or NaN, and its width and thickness are from 10^-50 to 10^50 heights.
+The proofs are about what the formulas give. How close that is to a real board is only tested.
 
-A ratio or a thickness there may be past its bound by a part in 10^14, which allows for rounding.
+Three limits apply throughout:
+- A ratio or a thickness may be past its bound by a part in 10^14, which allows for rounding.
+- An input is only *valid* if its width, gap and thickness are from 10^-50 to 10^50 heights. Unless the call is an opt-out, it also has to be in range.
+- A rule with a † rests on something that's **only tested: that a single trace's impedance is finite and above zero, and never rises as the trace gets wider.**
 
-Of the calls for single traces, where inputs only count as valid if the width and the thickness are within those limits too:
-- `impedance` and `extrapolate_impedance` answer for the width and the stackup that they were given, and never panic. Each refuses only for a reason that's true, so it accepts every valid input.
-- `impedance` blames the width for thick copper only if the height allows it. If the height doesn't, `width_for` gives `too_thick` whatever the target, unless an input is bad or the permittivity is out of range.
-- A width from `width_for` is accepted by `impedance`, which gives the same trace.
-- A target is within reach if it lies between the impedances of the widest and the narrowest trace that the call may use, which for `width_for` means within all three bounds. Given valid inputs, `width_for` and `extrapolate_width_for` refuse a target beyond that as `out_of_reach`, with those two impedances, which are marked just when the call is the opt-out. They never say that of a target within reach.
-- They refuse only for a reason that's true, and so never refuse a target within reach on a valid stackup. **That's proved for heights from 10^-50 to 10^50, or from 10^-6 to 10^9 for the opt-out,** in whatever unit you use.
-- Both always end, and can only panic at the check below.
-- Rounding never gives the wider of two traces the smaller ratio.
+Every trace and pair:
+- Its impedance is what its line's formula gives for its lengths and its stackup, with their ratios to the height rounded to about ten digits.
+- Unless it's marked as extrapolated, its ratios, permittivity and copper are all in range. The opt-outs mark every answer, including the impedances in an `out_of_reach` refusal, and the five calls that check the range mark none.
+- None of its dimensions is zero, negative, infinite or NaN. Its width, gap and thickness are from 10^-50 to 10^50 heights.
 
-Of every pair, with the same allowance for rounding:
-- Its impedance is what its own line's formula and fit give for its width, gap and stackup, with both ratios rounded to about ten digits.
-- If it isn't marked as extrapolated, it's within the pair's range. The three opt-outs mark every pair and every reach, and the other three calls mark none.
-- It has no dimension that's zero, negative, infinite or NaN, and its width, gap and thickness are from 10^-50 to 10^50 heights.
-- Moving its traces apart never lowers its impedance, which is never more than twice that of one such trace alone. Widening them never raises it, unless it raises that of the trace alone. All three hold to the last bit, and under the opt-outs too, **given that the trace alone has a finite impedance above zero,** which is only tested.
+Asking for an impedance:
+- Every valid input gets an answer, for just the lengths and the stackup that you gave. The call never panics.
+- A refusal's reason is true, and so is any length that it names. `impedance` blames the width for thick copper only if the height allows that copper.
 
-Of the calls for pairs, with the same limits on lengths and heights as for single traces:
-- `pair_impedance` and its opt-out answer for what they were given, never panic, and accept every valid input.
-- A solved width or gap is accepted when it's put back in beside the length that was given, and gives the same pair.
-- Given valid inputs, a target is solved if it lies between the impedances at the two ends of the lengths that the call may use. Otherwise it's refused as `out_of_reach`, with those two impedances and the length that was sought.
-- Every refusal's reason is true, and so is any length that it names.
-- Solving always ends, and can only panic at the check below.
+Solving for a width or a gap:
+- The solved length is accepted when you put it back in, and gives the same trace or pair.
+- A target is *within reach* if it lies between the impedances at the least and the greatest length that the call may use. With valid inputs, any other target is refused as `out_of_reach`, with those two impedances and the length that was sought.
+- With valid inputs, a target within reach is never refused. Any refusal's reason is true. Both are proved for heights from 10^-50 to 10^50, or from 10^-6 to 10^9 for the opt-outs, in whatever unit you use.
+- If the copper is too thick for the height, `width_for` says so whatever the target, unless an input is bad or the permittivity is out of range.
+- The search always ends. **That it finds the target is only tested, and checked on every call:** the answer is put back through the formula, and has to be within 0.1 ohm. A miss would be a bug, and is the only way that these calls can panic.
 
-Of the spreads of traces and pairs, with the same allowance for rounding:
+Pairs, marked or not:
+- Moving the traces apart never lowers the impedance, and widening them never raises it.†
+- The impedance is never more than twice that of one such trace alone.†
+
+Spreads, marked or not:
 - The two impedances are the formula's at the two ends of the tolerance, with a pair's gap moving against its width.
-- A spread is marked just when its trace or pair is, and is differential just when it's a pair's. At both ends, the lengths are above zero and computable, and in range unless it's marked.
-- The tolerance is refused as bad just when it is, ahead of any other refusal. With a good tolerance, and such lengths at both ends, a spread is always given. Neither call panics.
-- A trace or a pair that's etched anywhere within the tolerance, or as drawn, has an impedance within the spread. A larger tolerance, unless it's refused, never raises the lowest impedance or lowers the highest. Both hold to the last bit, marked or not, **given that a single trace's impedance on that stackup is finite, above zero and never rises with its width,** which is only tested.
+- A spread is marked just when its trace or pair is, and is differential just when it's a pair's.
+- A bad tolerance is refused as such, ahead of anything else. A good one gets a spread just when the etched lengths at both ends are valid, so an unmarked spread stays in range. An etch that lands exactly on the end of the range may be rounded to outside it. Neither call panics.
+- A trace or a pair that's etched anywhere within the tolerance, or exactly as drawn, has an impedance within the spread.†
+- A larger tolerance, unless it's refused, never raises the lowest impedance or lowers the highest.†
 
-**Checked by the compiler:** every public function reaches the formulas only through those ten calls and the two for spreads.
-
-**Checked on every call:** a solved width or gap is put back through the forward formula, and has to give the target within 0.1 ohm. A miss would be a bug, and would panic.
+**Checked by the compiler:** the formulas can only be reached through the five calls that check the range, the five opt-outs and the two for spreads.
 
 **Only tested:**
-- The formulas' values, even that they're finite and above zero. They're compared with the exact solution for a thin stripline, with a field solver in tests/, and to twelve digits with a second transcription of the equations. The last covers widths far outside the ranges, and the field solver covers microstrip down to 10^-7 heights.
-- That the formulas fall as the ratio grows, so that a wider trace never has a higher impedance, even when it's extrapolated or only one float wider. That's also why no width in range has an impedance beyond those of the two ends.
+- That a single trace's impedance is finite and above zero, and that a wider trace never has a higher one, even when it's extrapolated or only one float wider. That's also why no length gives a target that's out of reach. It's proved that rounding the ratio never puts two widths in the wrong order.
+- The formulas' values. They're compared with the exact solution for a thin stripline, with a field solver in tests/, and to twelve digits with a second transcription of the equations. The last covers widths far outside the ranges, and the field solver covers microstrip down to 10^-7 heights.
 - The coupling's values. They're compared with the field solver, and to twelve digits with a second transcription.
 - That the reach ends at the very narrowest width or gap that's accepted.
 - That bad inputs, the permittivity and the ratio are refused ahead of thick copper, and the whole order of a pair's refusals.
 - Which refusal a spread gets when its tolerance is good, but an etched length isn't.
-- That the search never misses a target within reach, so that the check above never panics.
-- That at other heights, a target within reach is refused only if a normal float can't hold the length that the search finds.
+- That at more extreme heights than those above, a target within reach is refused only if a normal float can't hold the length that the search finds.
 - The printed text: that it shows the mark, and that the impedances which a refusal offers can be solved for.
 - That a caller can't make up a pair, pass one off as a trace, or change a spread.
 - That a program's limits can ban the opt-outs, and that the package offers nothing else, such as a wrapper round one. test/interface.sh lists all that's public.
