@@ -1,17 +1,17 @@
 # Notes
 
 ## Open questions
-- Should a spread be refused when etching takes an unmarked trace or pair out of range? The ticket lets any of them be asked, and marks the spread only if they're marked. But an unmarked answer there would break rule 1, a mark would break rule 2, and stopping at the range's end would break rule 12. So it's refused, and whoever may use an opt-out can ask that one's trace or pair.
+- Is one line for each name enough of a ban? Stet's limits go by a package's name, and no line covers names that aren't known yet. So if a trusted package brings this one under another name, its opt-outs get past the ban until the check repeats the line for that name. README.md says so, and rules 2 and 8 take the ban to include those lines.
 
 ## Rules that must always hold
 1. An answer that isn't marked as extrapolated comes from a formula whose range contains my inputs. So it never has copper more than twice as thick as its width or its height.
-2. Every impedance from the opt-out is marked, even in a refusal, and a check that bans the opt-out never gets one.
+2. Every impedance from the opt-out is marked, even in a refusal, and a check that has README.md's ban, which names the five opt-outs, never gets one, whichever packages it trusts.
 3. A width that was solved for me is accepted when I put it back in, even at the narrow end, and gives my target within a tenth of an ohm.
 4. I'm told that my target is out of reach just when no width within all three bounds (ratio, permittivity and thickness) reaches it.
 5. A wider trace never has a higher impedance.
 6. A negative or zero dimension is refused, even by the opt-out. A pair's gap is one.
 7. Moving a pair's traces apart never lowers its impedance, and widening them never raises it. It's never more than twice that of one such trace alone. All three hold under the opt-out too.
-8. A pair that isn't marked as extrapolated is within the pair's range, and a check that bans the opt-outs never gets a marked one.
+8. A pair that isn't marked as extrapolated is within the pair's range, and a check that has the ban of rule 2 never gets a marked one.
 9. A pair's width or gap that was solved for me is accepted when I put it back in, even at the ends of its range, and gives my target within a tenth of an ohm.
 10. I'm told that a pair's target is out of reach just when no width in range, or no gap in range, reaches it beside the length that I gave.
 11. I can't make up a pair, or pass one off as a single trace.

@@ -89,14 +89,14 @@ For pairs, `extrapolate_pair_impedance`, `extrapolate_pair_width_for` and `extra
 
 All five refuse a width, a gap or a thickness outside 10^-50 to 10^50 heights as `not_computable`, and search only those lengths. They also refuse a solved length that's too large or too small for a normal float (about 10^-308 to 10^308).
 
-A fabrication check bans them all in its package.stet, and then doesn't build if it calls one:
+A fabrication check bans all five by name in its package.stet. Then it doesn't build if it calls one, even through a package that it trusts:
 
     limits src/main.stet
-      nobody may use other opt-outs
-
-To ban just this package's five, write this line instead:
-
       nobody may use pcb/impedance.Stackup.extrapolate_impedance, pcb/impedance.Stackup.extrapolate_width_for, pcb/impedance.Stackup.extrapolate_pair_impedance, pcb/impedance.Stackup.extrapolate_pair_width_for, pcb/impedance.Stackup.extrapolate_pair_gap_for
+
+**Don't rely on `nobody may use other opt-outs`.** That line lets through any opt-out that a `trusted` package calls for you.
+
+The ban goes by the name that this package was added under. If another package brings a copy of it under a different name, such as vendor/impedance, repeat the line with that name. `stet needs` lists the opt-outs that your check still uses, whatever they're called.
 
 ## What's proved
 
@@ -146,4 +146,4 @@ Spreads, marked or not:
 - That at more extreme heights than those above, a target within reach is refused only if a normal float can't hold the length that the search finds.
 - The printed text: that it shows the mark, and that the impedances which a refusal offers can be solved for.
 - That a caller can't make up a pair, pass one off as a trace, or change a spread.
-- That a program's limits can ban the opt-outs, and that the package offers nothing else, such as a wrapper round one. test/interface.sh lists all that's public.
+- That the ban above stops the opt-outs, through trusted packages too, and that the package offers nothing else, such as a wrapper round one. test/interface.sh lists all that's public.

@@ -14,12 +14,12 @@ ban=$(sed -n '/^    limits /,/^$/p' README.md | sed -e '/^$/q' -e 's/^    //')
 stet doc ./impedance.stet --quiet | grep '^pub restricted fn ' > "$work/signatures"
 opt_outs=$(sed 's/.* Stackup\.\([a-z_]*\)(.*/\1/' "$work/signatures")
 
-# Starts a project in the new folder $1, and adds this package to it.
+# Starts a project in the new folder $1, and adds this package to it, under the scope $2 or pcb.
 start() {
   mkdir "$work/$1"
   cd "$work/$1"
   cp "$package/package.stet" .
-  stet add "$package" pcb/impedance
+  stet add "$package" "${2:-pcb}/impedance"
 }
 
 # cad/layout wraps each opt-out, and one call that checks the range. cad/router wraps those again.
@@ -90,3 +90,22 @@ expect_ban_holds 'cad/layout' layout
 expect_ban_holds 'cad/layout|pcb/impedance' layout
 expect_ban_holds 'cad/layout|cad/router' router
 expect_ban_holds 'cad/layout|cad/router|pcb/impedance' router
+
+# README.md warns of two ways past a ban. One is to write this line in its place.
+expect_prints '0.72 ohms (extrapolated)' 'limits src/main.stet
+  nobody may use other opt-outs' 'cad/layout' 'layout.extrapolate_impedance()'
+
+# The other is a copy of this package under another name, until the ban is repeated for it.
+start vendored vendor
+sed 's|pcb/|vendor/|' ../layout/layout.stet > layout.stet
+
+start second_check
+stet add ../vendored cad/layout
+mkdir src
+mv package.stet added
+
+expect_prints '0.72 ohms (extrapolated)' "$ban" 'cad/layout' 'layout.extrapolate_impedance()'
+stet needs | grep -q 'opt-outs.*vendor/impedance.*extrapolate_impedance'
+ban="$ban
+$(echo "$ban" | sed -n 's|pcb/|vendor/|gp')"
+expect_ban_holds 'cad/layout' layout
