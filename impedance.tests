@@ -661,6 +661,15 @@ test "a trace that could be etched away has no spread, even if it's marked" {
   expect trace.spread(each(0.35, 0.4, 25.0, F64.max_value())) fails :not_positive(:width)
 }
 
+test "a trace's refusal says when it's the etch that's at fault" {
+  expect message(() => outer.impedance(0.35).spread(0.35))
+    == "an etching tolerance of 0.35 leaves no width"
+  expect message(() => outer.impedance(0.03).spread(0.02))
+    .starts_with("at an etching tolerance of 0.02, the width is too small for the copper")
+  expect message(() => outer.impedance(0.03).spread(0.0))
+    == "the tolerance has to be a finite number above zero"
+}
+
 test "a marked trace's spread is refused if floats can't compute with an end" {
   (width, tolerance) = each((3e-51, 2e-51), (1.5e49, 1e49))
   expect outer.extrapolate_impedance(width).spread(tolerance) fails :not_computable

@@ -540,6 +540,19 @@ test "a pair that could be etched away or shorted has no spread, even if it's ma
   expect refusal(() => pair.spread(tolerance)) == :not_positive(length)
 }
 
+test "a pair's refusal says which length the tolerance would use up" {
+  pair = each(outer.pair_impedance(0.25, 0.15), outer.extrapolate_pair_impedance(0.25, 0.15))
+  expect message(() => pair.spread(0.8)) == "an etching tolerance of 0.8 leaves no width"
+  expect message(() => pair.spread(0.15)) == "an etching tolerance of 0.15 leaves no gap"
+}
+
+test "a pair's refusal says when it's only the etch that's out of range" {
+  pair = Stackup { ..outer, height: 1.6 }.pair_width_for(gap: 0.1, target_ohms: 90.0)
+  expect "{pair.spread(0.02)}" == "82.95 to 96.35 ohms differential"
+  expect message(() => pair.spread(0.025))
+    == "at an etching tolerance of 0.025, the gap-to-height ratio is 0.04687500000000001, but the formula is valid from 0.05 to 10"
+}
+
 test "a marked pair's spread is refused if floats can't compute with an end" {
   (length, other, tolerance) = each((3e-51, 0.2, 2e-51), (1.9e49, 1e49, 2e48))
   pair = each(Sought.all).extrapolate(outer, other, length)
