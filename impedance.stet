@@ -123,15 +123,29 @@ pub type Refusal =
   | out_of_reach(sought: Input, target: F64, reachable: Bounds, is_extrapolated: Bool)
   // The lengths are too extreme for 64-bit floats.
   | not_computable
+  // The lengths are fine as drawn, but not at one end of a spread's `tolerance`.
+  | bad_etch(tolerance: F64, fault: EtchFault)
+
+// What's wrong with an etched width or gap. A Refusal could say it, but one that held another would
+// print by recursion, which a caller that says `must not panic` couldn't release.
+pub type EtchFault =
+  // The `length` would be zero or less.
+  | nothing_left(length: Input)
+  // The `length` would be too large for a float.
+  | not_finite(length: Input)
+  // These are as in a Refusal, with the etched figures.
+  | ratio_out_of_range(length: Input, ratio: F64, valid: Bounds)
+  | too_thick(length: Input, thickness: F64, allowed: F64)
+  | not_computable
 
 Refusal is Shown {
   fn text(self) -> Text {
     match self {
-      :not_positive(input) => "the {input.name} has to be a finite number above zero"
+      :not_positive(input) => not_positive_text(input)
       :impossible_permittivity => "the permittivity has to be a finite number, and at least 1"
-      :ratio_out_of_range(length, ratio, valid) => "the {length.name}-to-height ratio is {ratio}, but the formula is valid from {valid.low} to {valid.high}"
+      :ratio_out_of_range(length, ratio, valid) => ratio_text(length, ratio, valid)
       :permittivity_out_of_range(permittivity, valid) => "the permittivity is {permittivity}, but the formula is valid from {valid.low} to {valid.high}"
-      :too_thick(length, thickness, allowed) => "the {length.name} is too small for the copper: the thickness is {thickness}, and the {length.name} allows {allowed}"
+      :too_thick(length, thickness, allowed) => too_thick_text(length, thickness, allowed)
       :out_of_reach(sought, target, reachable, is_extrapolated) => {
         lengths = if is_extrapolated {
           "computable {sought.name}"
@@ -142,10 +156,37 @@ Refusal is Shown {
         Bounds { low, high } = reachable.rounded_inward()
         "no {lengths} gives {target} ohms, only about {low} to {high}{mark(is_extrapolated)}"
       }
-      :not_computable => "the lengths are too extreme to compute with"
+      :not_computable => not_computable_text
+      :bad_etch(tolerance, fault) => fault.text_at(tolerance)
     }
   }
 }
+
+fn EtchFault.text_at(self, tolerance: F64) -> Text {
+  reason = match self {
+    :nothing_left(length) => return "an etching tolerance of {tolerance} leaves no {length.name}"
+    :not_finite(length) => not_positive_text(length)
+    :ratio_out_of_range(length, ratio, valid) => ratio_text(length, ratio, valid)
+    :too_thick(length, thickness, allowed) => too_thick_text(length, thickness, allowed)
+    :not_computable => not_computable_text
+  }
+
+  "at an etching tolerance of {tolerance}, {reason}"
+}
+
+fn not_positive_text(input: Input) -> Text {
+  "the {input.name} has to be a finite number above zero"
+}
+
+fn ratio_text(length: Input, ratio: F64, valid: Bounds) -> Text {
+  "the {length.name}-to-height ratio is {ratio}, but the formula is valid from {valid.low} to {valid.high}"
+}
+
+fn too_thick_text(length: Input, thickness: F64, allowed: F64) -> Text {
+  "the {length.name} is too small for the copper: the thickness is {thickness}, and the {length.name} allows {allowed}"
+}
+
+const not_computable_text = "the lengths are too extreme to compute with"
 
 // How far the impedance of a solved width or gap may be from the target.
 pub const tolerance_ohms = 0.1

@@ -50,6 +50,15 @@ pub fn Trace.spread(self, tolerance: F64) -> Spread fails Refusal uses nothing {
     succeeds
   }
 
+  // Nothing is wrong as drawn, so any other refusal is of the etch, and is true of it.
+  claim if is_positive(tolerance) and fails refusal {
+    refusal is :bad_etch(given, fault)
+      and given == tolerance
+      and (fault == :nothing_left(:width)) == (narrow <= 0.0)
+      and (is_fault_of(fault, @stackup, :width, narrow, valid_ratios(@stackup.line))
+        or is_fault_of(fault, @stackup, :width, wide, valid_ratios(@stackup.line)))
+  }
+
   check_positive(tolerance, :tolerance)
 
   narrowest = @etched_to(@width - tolerance)
@@ -89,6 +98,17 @@ pub fn Pair.spread(self, tolerance: F64) -> Spread fails Refusal uses nothing {
       and allows_lengths(self, narrow, far, 0.0)
       and allows_lengths(self, wide, near, 0.0) {
     succeeds
+  }
+
+  claim if is_positive(tolerance) and fails refusal {
+    refusal is :bad_etch(given, fault)
+      and given == tolerance
+      and (fault == :nothing_left(:width)) == (narrow <= 0.0)
+      and (fault == :nothing_left(:gap)) == (narrow > 0.0 and near <= 0.0)
+      and (is_fault_of(fault, @stackup, :width, narrow, pair_widths())
+        or is_fault_of(fault, @stackup, :width, wide, pair_widths())
+        or is_fault_of(fault, @stackup, :gap, near, pair_gaps())
+        or is_fault_of(fault, @stackup, :gap, far, pair_gaps()))
   }
 
   check_positive(tolerance, :tolerance)
@@ -244,6 +264,26 @@ spec fn allows_lengths(pair: Pair, width: F64, gap: F64, slack: F64) -> Bool {
     and is_computable_beside(pair.stackup, width, slack)
     and is_computable(pair.stackup, gap, slack)
     and (pair.is_extrapolated or is_pair_in_range(pair.stackup, width, gap, slack))
+}
+
+// True if the length called `name` really has this fault once it's etched to `length`, and the
+// figures are right.
+spec fn is_fault_of(
+  fault: EtchFault,
+  stackup: Stackup,
+  name: Input,
+  length: F64,
+  valid: Bounds,
+) -> Bool {
+  match fault {
+    :nothing_left(input) => input == name and length <= 0.0
+    :not_finite(input) => input == name and length == F64.infinity()
+    :ratio_out_of_range(input, ratio, bounds) =>
+      is_true_of(:ratio_out_of_range(input, ratio, bounds), stackup, name, length, valid)
+    :too_thick(input, thickness, allowed) =>
+      is_true_of(:too_thick(input, thickness, allowed), stackup, name, length, valid)
+    :not_computable => not is_computable_beside(stackup, length, 0.0)
+  }
 }
 
 spec fn one_trace_of(pair: Pair) -> Trace {

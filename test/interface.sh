@@ -26,6 +26,7 @@ Trace is Shown
 pub type Input = width | height | thickness | target | gap | tolerance
 pub type Refusal =
 Refusal is Shown
+pub type EtchFault =
 pub const tolerance_ohms = 0.1
 pub fn Stackup.impedance(self, width: F64) -> Trace fails Refusal
 pub fn Stackup.width_for(self, target_ohms: F64) -> Trace fails Refusal
