@@ -18,6 +18,7 @@
 12. A trace or a pair that's etched anywhere within my tolerance, or exactly as drawn, has an impedance within the spread.
 13. A larger tolerance never raises the spread's lowest impedance, and never lowers its highest.
 14. A spread is marked just when its trace or pair is. Rules 1, 2, 6 and 8 hold of the etched lengths at both of its ends.
+15. A refusal never reads as if a size were wrong as drawn when only its etch is. I can tell the two apart by their data too.
 
 ## Other rules
 - Bad inputs are refused first. Then come the permittivity, the ratio, copper that's too thick for the height, and copper that's too thick for the width. So `width_for` refuses copper that's too thick for the height before it asks whether the target is within reach.
@@ -39,5 +40,4 @@ For pairs, the rules above on reach, rounding and extreme lengths hold of the ga
 
 For spreads:
 - A bad tolerance is refused first. Then comes a width, and then a gap, that etching would leave at zero or less. Then the narrowest etch is checked, and then the widest, each in the usual order.
-- Those later refusals name the width or the gap, and their figures are the etched ones.
 - The etched lengths are worked out in floats, and get no further allowance for rounding. So a tolerance that's many times what it leaves of a length may be refused at the very end of the range.

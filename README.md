@@ -76,10 +76,12 @@ Console.print("{usb.spread(tolerance: 0.02)}")  // 84.42 to 95.66 ohms different
 
 The lowest impedance is at the width plus the tolerance, and the highest at the width less it. A pair's traces keep their centers, so its gap shrinks by as much as its width grows. The stackup doesn't vary. **A spread doesn't include the formulas' own error,** so leave room for that too when you compare it with your limits.
 
-Each call returns a `Spread`, with its unrounded `low_ohms` and `high_ohms`, `is_differential` and `is_extrapolated`. It's marked just when its trace or pair is, so a check that bans the opt-outs can still ask for spreads. It fails with a `Refusal` if:
-- The tolerance is zero, negative, infinite or NaN. That's `not_positive(:tolerance)`, and comes first.
-- Etching would leave no width, or no gap. That's `not_positive(:width)` or `not_positive(:gap)`, even for a marked trace or pair.
-- **Etching would take an unmarked trace or pair out of range.** The refusal is the one that `impedance` or `pair_impedance` gives for the etched lengths. To explore there, ask an opt-out's trace or pair, whose etched lengths only have to be within the opt-outs' limits below.
+Each call returns a `Spread`, with its unrounded `low_ohms` and `high_ohms`, `is_differential` and `is_extrapolated`. It's marked just when its trace or pair is, so a check that bans the opt-outs can still ask for spreads.
+
+A tolerance that's zero, negative, infinite or NaN is refused first, as `not_positive(:tolerance)`. Any other refusal is `bad_etch(tolerance, fault)`, which no other call gives. The `EtchFault` says why:
+- Etching would leave no width, or no gap, even of a marked trace or pair. That's `nothing_left(:width)` or `nothing_left(:gap)`, and prints as "an etching tolerance of 0.8 leaves no width".
+- **Etching would take an unmarked trace or pair out of range.** That's `ratio_out_of_range` or `too_thick`, with the fields that `impedance` or `pair_impedance` gives for the etched lengths. It prints as "at an etching tolerance of 0.025, " and then their words. To explore there, ask an opt-out's trace or pair.
+- An etched length is outside the opt-outs' limits below, which is `not_computable`, or is too large for a float, which is `not_finite`. These print in the same way.
 
 ## The opt-outs
 
@@ -131,6 +133,7 @@ Spreads, marked or not:
 - The two impedances are the formula's at the two ends of the tolerance, with a pair's gap moving against its width.
 - A spread is marked just when its trace or pair is, and is differential just when it's a pair's.
 - A bad tolerance is refused as such, ahead of anything else. A good one gets a spread just when the etched lengths at both ends are valid, so an unmarked spread stays in range. An etch that lands exactly on the end of the range may be rounded to outside it. Neither call panics.
+- Any other refusal is a `bad_etch` with your tolerance. Its fault is true of the length that it names at one end of the tolerance, and so are its figures. If no width is left it says so, and otherwise it says so if no gap is.
 - A trace or a pair that's etched anywhere within the tolerance, or exactly as drawn, has an impedance within the spread.†
 - A larger tolerance, unless it's refused, never raises the lowest impedance or lowers the highest.†
 
@@ -142,8 +145,8 @@ Spreads, marked or not:
 - The coupling's values. They're compared with the field solver, and to twelve digits with a second transcription.
 - That the reach ends at the very narrowest width or gap that's accepted.
 - That bad inputs, the permittivity and the ratio are refused ahead of thick copper, and the whole order of a pair's refusals.
-- Which refusal a spread gets when its tolerance is good, but an etched length isn't.
+- Which fault a spread reports when some of each length is left, but the etched lengths have several.
 - That at more extreme heights than those above, a target within reach is refused only if a normal float can't hold the length that the search finds.
-- The printed text: that it shows the mark, and that the impedances which a refusal offers can be solved for.
+- The printed text: that it shows the mark, that it says when an etch is at fault, and that the impedances which a refusal offers can be solved for.
 - That a caller can't make up a pair, pass one off as a trace, or change a spread.
 - That the ban above stops the opt-outs, through trusted packages too, and that the package offers nothing else, such as a wrapper round one. test/interface.sh lists all that's public.

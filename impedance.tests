@@ -640,14 +640,14 @@ test "a trace's tolerance has to be a finite number above zero" {
 
 test "a trace that etching takes out of range has a spread only if it's marked" {
   foil = Stackup { ..outer, height: 1.0, thickness: 0.001 }
-  (stackup, width, tolerance, reason) = each(
-    (outer, 0.03125, 0.015625, Refusal.too_thick(:width, 0.035, 0.03125)),
-    (outer, 20.0, 0.5, Refusal.ratio_out_of_range(:width, 102.5, outer.line.ratios)),
-    (foil, 0.015625, 0.0078125, Refusal.ratio_out_of_range(:width, 0.0078125, foil.line.ratios)),
+  (stackup, width, tolerance, fault) = each(
+    (outer, 0.03125, 0.015625, EtchFault.too_thick(:width, 0.035, 0.03125)),
+    (outer, 20.0, 0.5, EtchFault.ratio_out_of_range(:width, 102.5, outer.line.ratios)),
+    (foil, 0.015625, 0.0078125, EtchFault.ratio_out_of_range(:width, 0.0078125, foil.line.ratios)),
     // Both ends are out of range.
-    (outer, 16.0, 15.984375, Refusal.too_thick(:width, 0.035, 0.03125)),
+    (outer, 16.0, 15.984375, EtchFault.too_thick(:width, 0.035, 0.03125)),
   )
-  expect refusal(() => stackup.impedance(width).spread(tolerance)) == reason
+  expect refusal(() => stackup.impedance(width).spread(tolerance)) == :bad_etch(tolerance, fault)
   expect stackup.extrapolate_impedance(width).spread(tolerance).is_extrapolated
 }
 
@@ -658,7 +658,8 @@ test "a trace may be etched to the very end of the range" {
 
 test "a trace that could be etched away has no spread, even if it's marked" {
   trace = each(outer.impedance(0.35), outer.extrapolate_impedance(0.35))
-  expect trace.spread(each(0.35, 0.4, 25.0, F64.max_value())) fails :not_positive(:width)
+  tolerance = each(0.35, 0.4, 25.0, F64.max_value())
+  expect refusal(() => trace.spread(tolerance)) == :bad_etch(tolerance, :nothing_left(:width))
 }
 
 test "a trace's refusal says when it's the etch that's at fault" {
@@ -672,7 +673,18 @@ test "a trace's refusal says when it's the etch that's at fault" {
 
 test "a marked trace's spread is refused if floats can't compute with an end" {
   (width, tolerance) = each((3e-51, 2e-51), (1.5e49, 1e49))
-  expect outer.extrapolate_impedance(width).spread(tolerance) fails :not_computable
+  reason = refusal(() => outer.extrapolate_impedance(width).spread(tolerance))
+  expect reason == :bad_etch(tolerance, :not_computable)
+  expect reason.text()
+    == "at an etching tolerance of {tolerance}, the lengths are too extreme to compute with"
+}
+
+test "an etch that's too wide for a float isn't said to leave no width" {
+  huge = Stackup { ..outer, height: 1e308, thickness: 1e307 }
+  trace = each(huge.impedance(1.5e308), huge.extrapolate_impedance(1.5e308))
+  expect refusal(() => trace.spread(1e308)) == :bad_etch(1e308, :not_finite(:width))
+  expect message(() => trace.spread(1e308))
+    == "at an etching tolerance of {1e308}, the width has to be a finite number above zero"
 }
 
 // Widens the tolerance from far less than one float of the width, up to `most`. `ohms_at` is the

@@ -60,9 +60,10 @@ pub fn Trace.spread(self, tolerance: F64) -> Spread fails Refusal uses nothing {
   }
 
   check_positive(tolerance, :tolerance)
+  check_some_is_left(@width, :width, tolerance)
 
-  narrowest = @etched_to(@width - tolerance)
-  widest = @etched_to(@width + tolerance)
+  narrowest = @etched_to(@width - tolerance) catch e { fail e.of_etch(tolerance) }
+  widest = @etched_to(@width + tolerance) catch e { fail e.of_etch(tolerance) }
   Spread {
     low_ohms: widest.ohms,
     high_ohms: narrowest.ohms,
@@ -114,17 +115,35 @@ pub fn Pair.spread(self, tolerance: F64) -> Spread fails Refusal uses nothing {
   check_positive(tolerance, :tolerance)
 
   // As in every call, a length that can't exist is refused ahead of one that's out of range.
-  check_positive(@width - tolerance, :width)
-  check_positive(@gap - tolerance, :gap)
+  check_some_is_left(@width, :width, tolerance)
+  check_some_is_left(@gap, :gap, tolerance)
 
-  narrowest = @etched_to(@width - tolerance, @gap + tolerance)
-  widest = @etched_to(@width + tolerance, @gap - tolerance)
+  narrowest = @etched_to(@width - tolerance, @gap + tolerance) catch e { fail e.of_etch(tolerance) }
+  widest = @etched_to(@width + tolerance, @gap - tolerance) catch e { fail e.of_etch(tolerance) }
   Spread {
     low_ohms: widest.ohms,
     high_ohms: narrowest.ohms,
     is_differential: true,
     is_extrapolated: @is_extrapolated,
   }
+}
+
+fn check_some_is_left(length: F64, input: Input, tolerance: F64) {
+  if length - tolerance <= 0.0 { fail Refusal.bad_etch(tolerance, :nothing_left(input)) }
+}
+
+// Turns the refusal of a length into that of an etch. Some of the length is known to be left, so it
+// can only be `not_positive` by overflowing.
+fn Refusal.of_etch(self, tolerance: F64) -> Refusal {
+  fault: EtchFault = match self {
+    :not_positive(length) => :not_finite(length)
+    :ratio_out_of_range(length, ratio, valid) => :ratio_out_of_range(length, ratio, valid)
+    :too_thick(length, thickness, allowed) => :too_thick(length, thickness, allowed)
+    :not_computable => :not_computable
+    else => return self  // The others aren't about a width or a gap.
+  }
+
+  :bad_etch(tolerance, fault)
 }
 
 // Returns the trace of this finished width, checked just as the drawn one was. So only a caller who

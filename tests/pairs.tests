@@ -1,6 +1,6 @@
 // Tests the calls for differential pairs, as a user sees them.
 
-import /impedance { Bounds, Input, Line, Pair, PairRange, Refusal, Stackup, pair_range }
+import /impedance { Bounds, EtchFault, Input, Line, Pair, PairRange, Refusal, Stackup, pair_range }
 
 const outer = Stackup { line: :microstrip, height: 0.2, thickness: 0.035, permittivity: 4.3 }
 const inner = Stackup { ..outer, line: :stripline }
@@ -511,18 +511,19 @@ test "a pair's tolerance has to be a finite number above zero" {
 }
 
 test "a pair that etching takes out of range has a spread only if it's marked" {
-  (thickness, width, gap, tolerance, reason) = each(
-    (0.01, 0.125, 1.0, 0.0625, Refusal.ratio_out_of_range(:width, 0.0625, width_ratios)),
-    (0.01, 10.0, 1.0, 0.0625, Refusal.ratio_out_of_range(:width, 10.0625, width_ratios)),
-    (0.01, 1.0, 0.0625, 0.03125, Refusal.ratio_out_of_range(:gap, 0.03125, gap_ratios)),
-    (0.01, 1.0, 10.0, 0.0625, Refusal.ratio_out_of_range(:gap, 10.0625, gap_ratios)),
-    (1.0, 0.5, 1.0, 0.25, Refusal.too_thick(:width, 1.0, 0.5)),
-    (1.0, 1.0, 0.5, 0.25, Refusal.too_thick(:gap, 1.0, 0.5)),
+  (thickness, width, gap, tolerance, fault) = each(
+    (0.01, 0.125, 1.0, 0.0625, EtchFault.ratio_out_of_range(:width, 0.0625, width_ratios)),
+    (0.01, 10.0, 1.0, 0.0625, EtchFault.ratio_out_of_range(:width, 10.0625, width_ratios)),
+    (0.01, 1.0, 0.0625, 0.03125, EtchFault.ratio_out_of_range(:gap, 0.03125, gap_ratios)),
+    (0.01, 1.0, 10.0, 0.0625, EtchFault.ratio_out_of_range(:gap, 10.0625, gap_ratios)),
+    (1.0, 0.5, 1.0, 0.25, EtchFault.too_thick(:width, 1.0, 0.5)),
+    (1.0, 1.0, 0.5, 0.25, EtchFault.too_thick(:gap, 1.0, 0.5)),
     // Both ends are out of range, and the narrowest etch is checked first.
-    (1.0, 0.5, 0.5, 0.25, Refusal.too_thick(:width, 1.0, 0.5)),
+    (1.0, 0.5, 0.5, 0.25, EtchFault.too_thick(:width, 1.0, 0.5)),
   )
   stackup = Stackup { ..each(outer, inner), height: 1.0, thickness }
-  expect refusal(() => stackup.pair_impedance(width, gap).spread(tolerance)) == reason
+  expect refusal(() => stackup.pair_impedance(width, gap).spread(tolerance))
+    == :bad_etch(tolerance, fault)
   expect stackup.extrapolate_pair_impedance(width, gap).spread(tolerance).is_extrapolated
 }
 
@@ -537,7 +538,7 @@ test "a pair that could be etched away or shorted has no spread, even if it's ma
   (tolerance, length) =
     each((0.15, Input.gap), (0.24, Input.gap), (0.25, Input.width), (1e300, Input.width))
   pair = each(outer.pair_impedance(0.25, 0.15), outer.extrapolate_pair_impedance(0.25, 0.15))
-  expect refusal(() => pair.spread(tolerance)) == :not_positive(length)
+  expect refusal(() => pair.spread(tolerance)) == :bad_etch(tolerance, :nothing_left(length))
 }
 
 test "a pair's refusal says which length the tolerance would use up" {
@@ -551,12 +552,14 @@ test "a pair's refusal says when it's only the etch that's out of range" {
   expect "{pair.spread(0.02)}" == "82.95 to 96.35 ohms differential"
   expect message(() => pair.spread(0.025))
     == "at an etching tolerance of 0.025, the gap-to-height ratio is 0.04687500000000001, but the formula is valid from 0.05 to 10"
+  expect refusal(() => pair.spread(0.025))
+    == :bad_etch(0.025, :ratio_out_of_range(:gap, 0.04687500000000001, gap_ratios))
 }
 
 test "a marked pair's spread is refused if floats can't compute with an end" {
   (length, other, tolerance) = each((3e-51, 0.2, 2e-51), (1.9e49, 1e49, 2e48))
   pair = each(Sought.all).extrapolate(outer, other, length)
-  expect pair.spread(tolerance) fails :not_computable
+  expect refusal(() => pair.spread(tolerance)) == :bad_etch(tolerance, :not_computable)
 }
 
 // Widens the tolerance from far less than one float of either length, up to `most`. `ohms_at` is
