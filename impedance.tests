@@ -656,6 +656,15 @@ test "a trace may be etched to the very end of the range" {
   expect outer.impedance(19.98).spread(0.02).low_ohms == outer.impedance(20.0).ohms
 }
 
+test "a tolerance that's many times what it leaves may still reach the end of the range" {
+  trace = Stackup { ..inner, height: 0.3, thickness: 0.005 }.impedance(0.043)
+  expect "{trace.spread(0.04)}" == "81.17 to 147.11 ohms"
+  expect trace.spread(0.04000000001) fails :bad_etch(_, :ratio_out_of_range(:width, _, _))
+}
+
+// This leaves half the thickness.
+expect "{outer.impedance(0.2815).spread(0.264)}" == "38.94 to 128.58 ohms"
+
 test "a trace that could be etched away has no spread, even if it's marked" {
   trace = each(outer.impedance(0.35), outer.extrapolate_impedance(0.35))
   tolerance = each(0.35, 0.4, 25.0, F64.max_value())

@@ -533,6 +533,10 @@ test "a pair may be etched to the very end of its range" {
   expect spread.high_ohms == outer.pair_impedance(0.02, 0.0575).ohms
 }
 
+// This leaves a gap of 0.05 heights.
+expect "{Stackup { ..outer, height: 1.0 }.pair_impedance(2.0, 0.563).spread(0.513)}"
+  == "43.74 to 100.50 ohms differential"
+
 // In the second row, the narrowest etch is out of range too.
 test "a pair that could be etched away or shorted has no spread, even if it's marked" {
   (tolerance, length) =
