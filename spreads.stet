@@ -44,9 +44,11 @@ pub fn Trace.spread(self, tolerance: F64) -> Spread fails Refusal uses nothing {
   }
 
   claim (fails :not_positive(:tolerance)) == not is_positive(tolerance)
+
+  // In floats, an end that's meant to be on a bound may be past it by up to about half this slack.
   claim if is_positive(tolerance)
-      and allows_width(self, narrow, 0.0)
-      and allows_width(self, wide, 0.0) {
+      and allows_width(self, narrow, 5e-12)
+      and allows_width(self, wide, 5e-12) {
     succeeds
   }
 
@@ -96,8 +98,8 @@ pub fn Pair.spread(self, tolerance: F64) -> Spread fails Refusal uses nothing {
 
   claim (fails :not_positive(:tolerance)) == not is_positive(tolerance)
   claim if is_positive(tolerance)
-      and allows_lengths(self, narrow, far, 0.0)
-      and allows_lengths(self, wide, near, 0.0) {
+      and allows_lengths(self, narrow, far, 5e-12)
+      and allows_lengths(self, wide, near, 5e-12) {
     succeeds
   }
 
