@@ -2,6 +2,7 @@
 
 ## Open questions
 - Is one line for each name enough of a ban? Stet's limits go by a package's name, and no line covers names that aren't known yet. So if a trusted package brings this one under another name, its opt-outs get past the ban until the check repeats the line for that name. README.md says so, and rules 2 and 8 take the ban to include those lines.
+- Should a spread's ends be worked out in decimals? They're worked out in floats, so about one in a million rounds to the other side of a step in the ratio from the same length as typed. On stripline, 1.48, 0.0368, 4.3, the width 0.0184 is a part in 10^11 above the spread of 10.7504 at 10.732. Mending that would change impedances that the ticket says stay the same, so rule 12 is taken to mean the floats' lengths.
 
 ## Rules that must always hold
 1. An answer that isn't marked as extrapolated comes from a formula whose range contains my inputs. So it never has copper more than twice as thick as its width or its height.
@@ -19,6 +20,7 @@
 13. A larger tolerance never raises the spread's lowest impedance, and never lowers its highest.
 14. A spread is marked just when its trace or pair is. Rules 1, 2, 6 and 8 hold of the etched lengths at both of its ends.
 15. A refusal never reads as if a size were wrong as drawn when only its etch is. I can tell the two apart by their data too.
+16. If both ends of my tolerance are in range, I get a spread, even when one is exactly on a bound in my decimals. An end that's outside by a part in 10^9 is refused.
 
 ## Other rules
 - Bad inputs are refused first. Then come the permittivity, the ratio, copper that's too thick for the height, and copper that's too thick for the width. So `width_for` refuses copper that's too thick for the height before it asks whether the target is within reach.
@@ -40,4 +42,5 @@ For pairs, the rules above on reach, rounding and extreme lengths hold of the ga
 
 For spreads:
 - A bad tolerance is refused first. Then comes a width, and then a gap, that etching would leave at zero or less. Then the narrowest etch is checked, and then the widest, each in the usual order.
-- The etched lengths are worked out in floats, and get no further allowance for rounding. So a tolerance that's many times what it leaves of a length may be refused at the very end of the range.
+- An etched length may be past any bound by a part in 10^11, and rule 14 allows for that. A refusal gives the floats' figures.
+- That allowance covers every tolerance in range, unless the lengths are too small for a normal float. At a marked spread's limit of 10^-50 heights, it covers a tolerance of up to 10,000 times what's left.

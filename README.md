@@ -83,6 +83,8 @@ A tolerance that's zero, negative, infinite or NaN is refused first, as `not_pos
 - **Etching would take an unmarked trace or pair out of range.** That's `ratio_out_of_range` or `too_thick`, with the fields that `impedance` or `pair_impedance` gives for the etched lengths. It prints as "at an etching tolerance of 0.025, " and then their words. To explore there, ask an opt-out's trace or pair.
 - An etched length is outside the opt-outs' limits below, which is `not_computable`, or is too large for a float, which is `not_finite`. These print in the same way.
 
+An etch that's exactly on a bound in your decimals is in range, however large the tolerance. To allow for the subtraction's rounding, an etched length may be past a bound by a part in 10^11.
+
 ## The opt-outs
 
 `board.extrapolate_impedance(width)` and `board.extrapolate_width_for(ohms)` ignore the ranges, for quick exploration. Their results have `is_extrapolated` set, and print as `200.00 ohms (extrapolated)`. The impedances in an `out_of_reach` refusal are marked in the same way. Both calls still refuse a dimension that's zero or negative.
@@ -105,7 +107,7 @@ The ban goes by the name that this package was added under. If another package b
 The proofs are about what the formulas give. How close that is to a real board is only tested.
 
 Three limits apply throughout:
-- A ratio or a thickness may be past its bound by a part in 10^14, which allows for rounding.
+- A ratio or a thickness may be past its bound by a part in 10^14, which allows for rounding. At a spread's ends, that's a part in 10^10.
 - An input is only *valid* if its width, gap and thickness are from 10^-50 to 10^50 heights. Unless the call is an opt-out, it also has to be in range.
 - A rule with a † rests on something that's **only tested: that a single trace's impedance is finite and above zero, and never rises as the trace gets wider.**
 
@@ -132,9 +134,9 @@ Pairs, marked or not:
 Spreads, marked or not:
 - The two impedances are the formula's at the two ends of the tolerance, with a pair's gap moving against its width.
 - A spread is marked just when its trace or pair is, and is differential just when it's a pair's.
-- A bad tolerance is refused as such, ahead of anything else. A good one gets a spread just when the etched lengths at both ends are valid, so an unmarked spread stays in range. An etch that lands exactly on the end of the range may be rounded to outside it. Neither call panics.
+- A bad tolerance is refused as such, ahead of anything else. A good one gets a spread just when the etched lengths at both ends are valid, so an unmarked spread stays in range. It's still given if rounding takes an end past a bound by up to 5 parts in 10^12. Neither call panics.
 - Any other refusal is a `bad_etch` with your tolerance. Its fault is true of the length that it names at one end of the tolerance, and so are its figures. If no width is left it says so, and otherwise it says so if no gap is.
-- A trace or a pair that's etched anywhere within the tolerance, or exactly as drawn, has an impedance within the spread.†
+- A trace or a pair that's etched anywhere within the tolerance, or exactly as drawn, has an impedance within the spread.† That's for etched lengths as floats work them out. The same length typed as a decimal can round differently, and be outside in about the tenth digit.
 - A larger tolerance, unless it's refused, never raises the lowest impedance or lowers the highest.†
 
 **Checked by the compiler:** the formulas can only be reached through the five calls that check the range, the five opt-outs and the two for spreads.
@@ -145,6 +147,7 @@ Spreads, marked or not:
 - The coupling's values. They're compared with the field solver, and to twelve digits with a second transcription.
 - That the reach ends at the very narrowest width or gap that's accepted.
 - That bad inputs, the permittivity and the ratio are refused ahead of thick copper, and the whole order of a pair's refusals.
+- That an etch which is exactly on a bound in your decimals gets its spread.
 - Which fault a spread reports when some of each length is left, but the etched lengths have several.
 - That at more extreme heights than those above, a target within reach is refused only if a normal float can't hold the length that the search finds.
 - The printed text: that it shows the mark, that it says when an etch is at fault, and that the impedances which a refusal offers can be solved for.

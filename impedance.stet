@@ -361,8 +361,8 @@ pub restricted fn Stackup.extrapolate_width_for(self, target_ohms: F64) -> Trace
   trace
 }
 
-// Both opt-outs call this, as does a marked trace's spread. If any of them called an opt-out, users
-// would have to grant the package that call.
+// Both opt-outs call this. If one called the other, users would have to grant the package that
+// call.
 fn Stackup.extrapolated(self, width: F64) -> Trace {
   check_positive(width, :width)
   @check_physical()
@@ -492,22 +492,42 @@ fn Stackup.check_permittivity_range(self, valid: Bounds) {
   if not valid.has(@permittivity) { fail Refusal.permittivity_out_of_range(@permittivity, valid) }
 }
 
-fn Stackup.check_ratio(self, length: F64, input: Input, valid: Bounds) {
+fn Stackup.check_ratio(
+  self,
+  length: F64,
+  input: Input,
+  valid: Bounds,
+  allowance: F64 = rounding_allowance,
+) {
   ratio = length / @height
-  if not valid.has_ratio(ratio) { fail Refusal.ratio_out_of_range(input, ratio, valid) }
+  if not valid.has_ratio(ratio, allowance) { fail Refusal.ratio_out_of_range(input, ratio, valid) }
 }
 
-fn Stackup.check_thickness(self, length: F64, input: Input, max_ratio: F64) {
-  claim if max_ratio == 2.0 and is_positive(@thickness) and is_positive(length) {
+fn Stackup.check_thickness(
+  self,
+  length: F64,
+  input: Input,
+  max_ratio: F64,
+  allowance: F64 = rounding_allowance,
+) {
+  spec is_applicable = max_ratio == 2.0 and is_positive(@thickness) and is_positive(length)
+
+  claim if is_applicable and allowance == rounding_allowance {
     if fails { not is_thin_enough(self, length, 0.0) } else { is_thin_enough(self, length, 1e-14) }
+  }
+
+  claim if is_applicable and allowance == etching_allowance {
+    if fails {
+      @thickness > 2.0 * length and not is_thin_enough(self, length, 5e-12)
+    } else {
+      is_thin_enough(self, length, 1e-10)
+    }
   }
 
   proof an_allowance_only_lessens(@thickness)
 
   allowed = max_ratio * length
-  if @thickness * (1.0 - rounding_allowance) > allowed {
-    fail Refusal.too_thick(input, @thickness, allowed)
-  }
+  if @thickness * (1.0 - allowance) > allowed { fail Refusal.too_thick(input, @thickness, allowed) }
 }
 
 proof fn an_allowance_only_lessens(thickness: F64) {
@@ -515,10 +535,17 @@ proof fn an_allowance_only_lessens(thickness: F64) {
     thickness * (1.0 - 1e-14) <= thickness * (1.0 - rounding_allowance) <= thickness
       and thickness * (1.0 - 0.0) == thickness
   }
+
+  claim if is_positive(thickness) {
+    thickness * (1.0 - 1e-10)
+      <= thickness * (1.0 - etching_allowance)
+      <= thickness * (1.0 - 5e-12)
+      <= thickness
+  }
 }
 
-fn Stackup.check_computable(self, length: F64) {
-  if not computable_ratios.has_ratio(length / @height) { fail Refusal.not_computable }
+fn Stackup.check_computable(self, length: F64, allowance: F64 = rounding_allowance) {
+  if not computable_ratios.has_ratio(length / @height, allowance) { fail Refusal.not_computable }
 }
 
 fn Bounds.has(self, value: F64) -> Bool { @low <= value <= @high }
@@ -531,8 +558,8 @@ fn Bounds.rounded_inward(self) -> Bounds {
   if @low <= low < high <= @high { Bounds { low, high } } else { self }
 }
 
-fn Bounds.has_ratio(self, ratio: F64) -> Bool {
-  @low * (1.0 - rounding_allowance) <= ratio <= @high * (1.0 + rounding_allowance)
+fn Bounds.has_ratio(self, ratio: F64, allowance: F64 = rounding_allowance) -> Bool {
+  @low * (1.0 - allowance) <= ratio <= @high * (1.0 + allowance)
 }
 
 fn Stackup.ohms_at(self, ratio: F64) -> F64 { @formula(coarsened(ratio)) }

@@ -284,7 +284,7 @@ pub restricted fn Stackup.extrapolate_pair_gap_for(self, width: F64, target_ohms
   pair
 }
 
-// The three opt-outs and a marked pair's spread share this, for the reason given at `extrapolated`.
+// The three opt-outs share this, for the reason given at `extrapolated`.
 fn Stackup.extrapolated_pair(self, width: F64, gap: F64) -> Pair {
   check_positive(width, :width)
   check_positive(gap, :gap)
@@ -367,7 +367,7 @@ pub proof fn moving_apart_never_lowers_the_impedance(near: Pair, far: Pair, alon
 
   claim near.ohms <= far.ohms
 
-  pairs_keep_order(near, alone, far, alone)
+  pairs_keep_order(near.stackup, near.width, near.width, near.gap, far.gap)
 }
 
 pub proof fn widening_never_raises_the_impedance(
@@ -384,7 +384,7 @@ pub proof fn widening_never_raises_the_impedance(
 
   claim wide.ohms <= narrow.ohms
 
-  pairs_keep_order(wide, wide_alone, narrow, narrow_alone)
+  pairs_keep_order(wide.stackup, narrow.width, wide.width, wide.gap, wide.gap)
 }
 
 pub proof fn a_pair_is_at_most_twice_one_trace(pair: Pair, alone: Trace) {
@@ -392,37 +392,43 @@ pub proof fn a_pair_is_at_most_twice_one_trace(pair: Pair, alone: Trace) {
 
   claim pair.ohms <= 2.0 * alone.ohms
 
-  pairs_keep_order(pair, alone, pair, alone)
+  pairs_keep_order(pair.stackup, pair.width, pair.width, pair.gap, pair.gap)
 }
 
-proof fn pairs_keep_order(low: Pair, low_alone: Trace, high: Pair, high_alone: Trace) {
-  require is_one_of(low_alone, low), is_one_of(high_alone, high)
-  require 0.0 < low_alone.ohms <= high_alone.ohms < F64.infinity()
-  require identical(low.stackup, high.stackup), low.gap <= high.gap, high.width <= low.width
+// This takes lengths and not pairs, since a spread's end may be just outside what a Pair can have.
+proof fn pairs_keep_order(stackup: Stackup, narrow: F64, wide: F64, near: F64, far: F64) {
+  spec height = stackup.height
+  spec (low_alone, high_alone) =
+    (formula_ohms(stackup, wide / height), formula_ohms(stackup, narrow / height))
 
-  claim low.ohms <= high.ohms <= 2.0 * high_alone.ohms
+  require is_physical(stackup, narrow), is_computable(stackup, stackup.thickness, 1e-14)
+  require are_in_order(stackup, narrow, wide), are_in_order(stackup, near, far)
+  require 0.0 < low_alone <= high_alone < F64.infinity()
 
-  spec stackup = low.stackup
-  spec (fit, thickness) = (fit_of(stackup), stackup.thickness / stackup.height)
-  spec (narrow, wide) =
-    (coarsened(high.width / stackup.height), coarsened(low.width / stackup.height))
-  spec (near, far) = (coarsened(low.gap / stackup.height), coarsened(high.gap / stackup.height))
+  claim pair_formula_ohms(stackup, wide / height, near / height)
+    <= pair_formula_ohms(stackup, narrow / height, far / height)
+    <= 2.0 * high_alone
 
-  coarsened_lengths_keep_order(stackup, high.width, low.width)
-  coarsened_lengths_keep_order(stackup, low.gap, high.gap)
+  spec (fit, thickness) = (fit_of(stackup), stackup.thickness / height)
+  spec (narrow_ratio, wide_ratio) = (coarsened(narrow / height), coarsened(wide / height))
+  spec (near_ratio, far_ratio) = (coarsened(near / height), coarsened(far / height))
+
+  coarsened_lengths_keep_order(stackup, narrow, wide)
+  coarsened_lengths_keep_order(stackup, near, far)
   coupling.fits_are_positive(stackup.permittivity)
-  coupling.wider_or_nearer_couples_more(fit, narrow, wide, near, far, thickness)
+  coupling.wider_or_nearer_couples_more(
+    fit, narrow_ratio, wide_ratio, near_ratio, far_ratio, thickness,
+  )
   coupling.more_admittance_lowers_the_impedance(
-    low_alone.ohms,
-    high_alone.ohms,
-    fit.admittance(narrow, far, thickness),
-    fit.admittance(wide, near, thickness),
+    low_alone,
+    high_alone,
+    fit.admittance(narrow_ratio, far_ratio, thickness),
+    fit.admittance(wide_ratio, near_ratio, thickness),
   )
 }
 
 proof fn coarsened_lengths_keep_order(stackup: Stackup, less: F64, more: F64) {
-  require is_positive(stackup.height), 0.0 < less <= more < F64.infinity()
-  require is_computable(stackup, less, 1e-14), is_computable(stackup, more, 1e-14)
+  require is_positive(stackup.height), are_in_order(stackup, less, more)
 
   claim 1e-51 <= coarsened(less / stackup.height) <= coarsened(more / stackup.height) <= 1e51
 
@@ -456,6 +462,13 @@ spec fn is_valid_beside(stackup: Stackup, given: F64, valid: Bounds) -> Bool {
 
 spec fn is_computable_beside(stackup: Stackup, length: F64, slack: F64) -> Bool {
   is_computable(stackup, length, slack) and is_computable(stackup, stackup.thickness, slack)
+}
+
+// True of two lengths that a pair or a spread's end could have, if the first isn't the greater.
+spec fn are_in_order(stackup: Stackup, less: F64, more: F64) -> Bool {
+  0.0 < less <= more < F64.infinity()
+    and is_computable(stackup, less, 1e-10)
+    and is_computable(stackup, more, 1e-10)
 }
 
 spec fn is_pair_of(pair: Pair, stackup: Stackup, width: F64, gap: F64) -> Bool {

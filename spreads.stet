@@ -23,6 +23,11 @@ Spread is Shown {
   }
 }
 
+// How far past a bound an etched length may be, as a share of it. Subtracting the tolerance keeps
+// the rounding of both numbers, and in range they can be 10,000 times what's left. So a length
+// that's on a bound in the caller's decimals may come out up to 2.3e-12 past it.
+const etching_allowance = 1e-11
+
 // Returns the impedances that this trace may have, if its finished width is within `tolerance` of
 // the drawn one. Unless the trace is extrapolated, all of those widths have to be in range.
 pub fn Trace.spread(self, tolerance: F64) -> Spread fails Refusal uses nothing {
@@ -40,7 +45,7 @@ pub fn Trace.spread(self, tolerance: F64) -> Spread fails Refusal uses nothing {
   }
 
   claim if succeeds {
-    allows_width(self, narrow, 1e-14) and allows_width(self, wide, 1e-14)
+    allows_width(self, narrow, 1e-10) and allows_width(self, wide, 1e-10)
   }
 
   claim (fails :not_positive(:tolerance)) == not is_positive(tolerance)
@@ -64,14 +69,9 @@ pub fn Trace.spread(self, tolerance: F64) -> Spread fails Refusal uses nothing {
   check_positive(tolerance, :tolerance)
   check_some_is_left(@width, :width, tolerance)
 
-  narrowest = @etched_to(@width - tolerance) catch e { fail e.of_etch(tolerance) }
-  widest = @etched_to(@width + tolerance) catch e { fail e.of_etch(tolerance) }
-  Spread {
-    low_ohms: widest.ohms,
-    high_ohms: narrowest.ohms,
-    is_differential: false,
-    is_extrapolated: @is_extrapolated,
-  }
+  high_ohms = @etched_ohms(@width - tolerance) catch e { fail e.of_etch(tolerance) }
+  low_ohms = @etched_ohms(@width + tolerance) catch e { fail e.of_etch(tolerance) }
+  Spread { low_ohms, high_ohms, is_differential: false, is_extrapolated: @is_extrapolated }
 }
 
 // The same for a pair. Its traces keep their centers, so the gap shrinks by as much as they widen.
@@ -93,7 +93,7 @@ pub fn Pair.spread(self, tolerance: F64) -> Spread fails Refusal uses nothing {
   }
 
   claim if succeeds {
-    allows_lengths(self, narrow, far, 1e-14) and allows_lengths(self, wide, near, 1e-14)
+    allows_lengths(self, narrow, far, 1e-10) and allows_lengths(self, wide, near, 1e-10)
   }
 
   claim (fails :not_positive(:tolerance)) == not is_positive(tolerance)
@@ -120,14 +120,15 @@ pub fn Pair.spread(self, tolerance: F64) -> Spread fails Refusal uses nothing {
   check_some_is_left(@width, :width, tolerance)
   check_some_is_left(@gap, :gap, tolerance)
 
-  narrowest = @etched_to(@width - tolerance, @gap + tolerance) catch e { fail e.of_etch(tolerance) }
-  widest = @etched_to(@width + tolerance, @gap - tolerance) catch e { fail e.of_etch(tolerance) }
-  Spread {
-    low_ohms: widest.ohms,
-    high_ohms: narrowest.ohms,
-    is_differential: true,
-    is_extrapolated: @is_extrapolated,
+  high_ohms = @etched_ohms(@width - tolerance, @gap + tolerance) catch e {
+    fail e.of_etch(tolerance)
   }
+
+  low_ohms = @etched_ohms(@width + tolerance, @gap - tolerance) catch e {
+    fail e.of_etch(tolerance)
+  }
+
+  Spread { low_ohms, high_ohms, is_differential: true, is_extrapolated: @is_extrapolated }
 }
 
 fn check_some_is_left(length: F64, input: Input, tolerance: F64) {
@@ -148,18 +149,46 @@ fn Refusal.of_etch(self, tolerance: F64) -> Refusal {
   :bad_etch(tolerance, fault)
 }
 
-// Returns the trace of this finished width, checked just as the drawn one was. So only a caller who
-// has used an opt-out gets past the range.
-fn Trace.etched_to(self, width: F64) -> Trace {
-  if @is_extrapolated { @stackup.extrapolated(width) } else { @stackup.impedance(width) }
+// Returns the impedance at this finished width, which has the drawn one's bounds. So only a caller
+// who has used an opt-out gets past the range. A width that the allowance lets in isn't moved onto
+// its bound, or the spread could leave out an etch between the two.
+fn Trace.etched_ohms(self, width: F64) -> F64 {
+  claim if succeeds { allows_width(self, width, 1e-10) }
+  claim if allows_width(self, width, 5e-12) { succeeds }
+  claim if fails refusal {
+    is_refusal_of(refusal, @stackup, :width, width, valid_ratios(@stackup.line))
+  }
+
+  check_positive(width, :width)
+  if not @is_extrapolated {
+    @stackup.check_ratio(width, :width, @stackup.line.ratios, etching_allowance)
+    @stackup.check_thickness(width, :width, @stackup.line.max_thickness_ratio, etching_allowance)
+  }
+
+  @stackup.check_computable(width, etching_allowance)
+  @stackup.ohms_at(width / @stackup.height)
 }
 
-fn Pair.etched_to(self, width: F64, gap: F64) -> Pair {
-  if @is_extrapolated {
-    @stackup.extrapolated_pair(width, gap)
-  } else {
-    @stackup.pair_impedance(width, gap)
+fn Pair.etched_ohms(self, width: F64, gap: F64) -> F64 {
+  claim if succeeds { allows_lengths(self, width, gap, 1e-10) }
+  claim if allows_lengths(self, width, gap, 5e-12) { succeeds }
+  claim if fails refusal {
+    is_refusal_of(refusal, @stackup, :width, width, pair_widths())
+      or is_refusal_of(refusal, @stackup, :gap, gap, pair_gaps())
   }
+
+  check_positive(width, :width)
+  check_positive(gap, :gap)
+  if not @is_extrapolated {
+    @stackup.check_ratio(width, :width, pair_range.width_ratios, etching_allowance)
+    @stackup.check_ratio(gap, :gap, pair_range.gap_ratios, etching_allowance)
+    @stackup.check_thickness(width, :width, pair_range.max_thickness_ratio, etching_allowance)
+    @stackup.check_thickness(gap, :gap, pair_range.max_thickness_ratio, etching_allowance)
+  }
+
+  @stackup.check_computable(width, etching_allowance)
+  @stackup.check_computable(gap, etching_allowance)
+  @stackup.pair_ohms_at(width / @stackup.height, gap / @stackup.height)
 }
 
 // The two rules of a spread, for any trace or pair, marked or not. Like the pair's rules of order,
@@ -200,8 +229,10 @@ pub proof fn a_pairs_spread_holds_every_etch(
 
   etching_keeps_order(drawn.width, tolerance, growth)
   etching_keeps_order(drawn.gap, tolerance, growth)
-  a_pair_between_the_ends_is_held(drawn, tolerance, etched)
-  a_pair_between_the_ends_is_held(drawn, tolerance, drawn)  // It may be etched exactly as drawn.
+  a_pair_between_the_ends_is_held(drawn, tolerance, etched.width, etched.gap)
+
+  // It may be etched exactly as drawn.
+  a_pair_between_the_ends_is_held(drawn, tolerance, drawn.width, drawn.gap)
 }
 
 pub proof fn more_tolerance_never_shrinks_a_pairs_spread(drawn: Pair, less: F64, more: F64) {
@@ -213,30 +244,25 @@ pub proof fn more_tolerance_never_shrinks_a_pairs_spread(drawn: Pair, less: F64,
 
   etching_keeps_order(drawn.width, more, less)
   etching_keeps_order(drawn.gap, more, less)
-  a_pair_between_the_ends_is_held(
-    drawn,
-    more,
-    drawn.etched_to(drawn.width + less, drawn.gap - less),
-  )
-  a_pair_between_the_ends_is_held(
-    drawn,
-    more,
-    drawn.etched_to(drawn.width - less, drawn.gap + less),
-  )
+  a_pair_between_the_ends_is_held(drawn, more, drawn.width + less, drawn.gap - less)
+  a_pair_between_the_ends_is_held(drawn, more, drawn.width - less, drawn.gap + less)
 }
 
-proof fn a_pair_between_the_ends_is_held(drawn: Pair, tolerance: F64, pair: Pair) {
-  require falls_with_width(drawn.stackup), drawn.spread(tolerance) succeeds
-  require identical(pair.stackup, drawn.stackup)
-  require drawn.width - tolerance <= pair.width <= drawn.width + tolerance
-  require drawn.gap - tolerance <= pair.gap <= drawn.gap + tolerance
+proof fn a_pair_between_the_ends_is_held(drawn: Pair, tolerance: F64, width: F64, gap: F64) {
+  spec stackup = drawn.stackup
 
-  claim holds(drawn.spread(tolerance), pair.ohms)
+  require falls_with_width(stackup), drawn.spread(tolerance) succeeds
+  require is_computable(stackup, width, 1e-10), is_computable(stackup, gap, 1e-10)
+  require drawn.width - tolerance <= width <= drawn.width + tolerance
+  require drawn.gap - tolerance <= gap <= drawn.gap + tolerance
 
-  spec narrowest = drawn.etched_to(drawn.width - tolerance, drawn.gap + tolerance)
-  spec widest = drawn.etched_to(drawn.width + tolerance, drawn.gap - tolerance)
-  pairs_keep_order(widest, one_trace_of(widest), pair, one_trace_of(pair))
-  pairs_keep_order(pair, one_trace_of(pair), narrowest, one_trace_of(narrowest))
+  claim holds(
+    drawn.spread(tolerance),
+    pair_formula_ohms(stackup, width / stackup.height, gap / stackup.height),
+  )
+
+  pairs_keep_order(stackup, width, drawn.width + tolerance, drawn.gap - tolerance, gap)
+  pairs_keep_order(stackup, drawn.width - tolerance, width, gap, drawn.gap + tolerance)
 }
 
 // Rounding never takes a length past either end of its tolerance.
@@ -261,8 +287,8 @@ spec fn holds(spread: Spread, ohms: F64) -> Bool { spread.low_ohms <= ohms <= sp
 spec fn falls_with_width(stackup: Stackup) -> Bool {
   every narrow: F64, wide: F64 {
     if 0.0 < narrow <= wide
-        and is_computable(stackup, narrow, 1e-14)
-        and is_computable(stackup, wide, 1e-14) {
+        and is_computable(stackup, narrow, 1e-10)
+        and is_computable(stackup, wide, 1e-10) {
       0.0
         < formula_ohms(stackup, wide / stackup.height)
         <= formula_ohms(stackup, narrow / stackup.height)
@@ -307,7 +333,19 @@ spec fn is_fault_of(
   }
 }
 
-spec fn one_trace_of(pair: Pair) -> Trace {
-  ohms = formula_ohms(pair.stackup, pair.width / pair.stackup.height)
-  Trace { stackup: pair.stackup, width: pair.width, ohms, is_extrapolated: true }
+// The same for a refusal that isn't yet an etch's.
+spec fn is_refusal_of(
+  refusal: Refusal,
+  stackup: Stackup,
+  name: Input,
+  length: F64,
+  valid: Bounds,
+) -> Bool {
+  match refusal {
+    :not_positive(input) => input == name and not is_positive(length)
+    :ratio_out_of_range(_, _, _) | :too_thick(_, _, _) =>
+      is_true_of(refusal, stackup, name, length, valid)
+    :not_computable => not is_computable(stackup, length, 0.0)
+    else => false
+  }
 }
