@@ -65,6 +65,10 @@ In code, these are `pair_range.width_ratios`, `.gap_ratios`, `.permittivities` a
 
 **The worst error measured is 3.1% for microstrip and 2.8% for stripline,** rounded up, and a typical one is about 1%. That's over those pairs, 20,000 random ones and a closer look at the worst places, which take in the corners of the range, and copper from nearly none to the thickest. The tests repeat it for 450 pairs. Outside the range, the error hasn't been measured.
 
+**Within that error, two stackups can come out in the wrong order,** so don't search for a height by following a pair's impedance:
+- A thicker dielectric can lower a pair's impedance, by up to 2.8% within the range, where a real one's rises. The worst is a stripline pair with nearly no copper, whose gap is half its width. At a permittivity of 4.3, with copper of 0.00001, width 0.2 and gap 0.1, it has 95.37 ohms at a height of 0.8, and 92.72 at 2.
+- A stripline pair can come out above the same microstrip pair, by up to 2.4%, where a real one is below. That takes a permittivity under 1.1.
+
 ## Etching tolerance
 
 Any trace or pair can be asked for its spread. The tolerance is the most by which the finished width differs from the drawn one, either way, in the stackup's unit. With the board and the USB pair above:
@@ -145,6 +149,7 @@ Spreads, marked or not:
 - That a single trace's impedance is finite and above zero, and that a wider trace never has a higher one, even when it's extrapolated or only one float wider. That's also why no length gives a target that's out of reach. It's proved that rounding the ratio never puts two widths in the wrong order.
 - The formulas' values. They're compared with the exact solution for a thin stripline, with a field solver in tests/, and to twelve digits with a second transcription of the equations. The last covers widths far outside the ranges, and the field solver covers microstrip down to 10^-7 heights.
 - The coupling's values. They're compared with the field solver, and to twelve digits with a second transcription.
+- How far two stackups can be in the wrong order. tests/stackups.tests searches a grid across the pair's range, and compares what it finds with the figures above.
 - That the reach ends at the very narrowest width or gap that's accepted.
 - That bad inputs, the permittivity and the ratio are refused ahead of thick copper, and the whole order of a pair's refusals.
 - That an etch which is exactly on a bound in your decimals gets its spread.
