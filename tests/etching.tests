@@ -118,3 +118,30 @@ test "a marked trace or pair may be etched to exactly the least length that's co
     expect stackup.extrapolate_pair_impedance(drawn, drawn).spread(tolerance) succeeds
   }
 }
+
+// Returns the words of a call's refusal, or none if it succeeds.
+fn refusal_text<T>(call: fn() -> T fails Refusal) -> Text? {
+  _ = call() catch e { return e.text() }
+  none
+}
+
+// A spread has its own list of checks, which has to keep the order that drawn lengths get.
+test "a pair's etch is refused for what those lengths would be if they were drawn" {
+  stackup = Stackup { line: :stripline, height: 16.0, thickness: each(1.0, 5.0), permittivity: 4.3 }
+
+  // These reach past each of the bounds, and floats subtract them exactly.
+  lengths = [1.0, 2.0, 3.0, 5.0, 9.0, 17.0, 80.0, 158.0, 160.0]
+  for width in lengths {
+    for gap in lengths {
+      pair = stackup.pair_impedance(width, gap) catch _ { continue }
+      for tolerance in [0.25, 0.5, 1.5, 2.5, 4.5, 8.5, 79.5, 157.5] {
+        if tolerance >= min(width, gap) { break }
+
+        as_drawn = refusal_text(() => stackup.pair_impedance(width - tolerance, gap + tolerance))
+          else refusal_text(() => stackup.pair_impedance(width + tolerance, gap - tolerance))
+        expect refusal_text(() => pair.spread(tolerance))
+          == as_drawn.map(words => "at an etching tolerance of {tolerance}, {words}")
+      }
+    }
+  }
+}
