@@ -59,7 +59,7 @@ A pair has its own range, which is the same for both lines:
 |-|-|-|-|
 | 0.1 to 10 | 0.05 to 10 | 1 to 18 | up to 2 |
 
-In code, these are `pair_range.width_ratios`, `.gap_ratios`, `.permittivities` and `.max_thickness_ratio`.
+In code, these are `pair_range.width_ratios`, `.gap_ratios`, `.permittivities` and `.max_thickness_ratio`. The narrowest width in range is the wider of 0.1 heights and half the thickness, and the narrowest gap is the wider of 0.05 heights and half the thickness.
 
 **The formulas for pairs were fitted for this package, and aren't published.** Each trace has the admittance that the single trace's formula gives it, plus a coupling to the other, which has one term for the fringing field and one for the copper's facing sides. coupling.stet has the closed form. Its coefficients were fitted to 4,752 pairs, solved by the method of moments as in tests/field_solver.tests, but with more panels.
 
@@ -116,7 +116,7 @@ Three limits apply throughout:
 - A rule with a † rests on something that's **only tested: that a single trace's impedance is finite and above zero, and never rises as the trace gets wider.**
 
 Every trace and pair:
-- Its impedance is what its line's formula gives for its lengths and its stackup, with their ratios to the height rounded to about ten digits.
+- Its impedance is what its line's formula gives for its lengths and its stackup, with their ratios to the height rounded to about ten digits. So lengths that are closer than that may have the same impedance.
 - Unless it's marked as extrapolated, its ratios, permittivity and copper are all in range. The opt-outs mark every answer, including the impedances in an `out_of_reach` refusal, and the five calls that check the range mark none.
 - None of its dimensions is zero, negative, infinite or NaN. Its width, gap and thickness are from 10^-50 to 10^50 heights.
 
@@ -126,7 +126,7 @@ Asking for an impedance:
 
 Solving for a width or a gap:
 - The solved length is accepted when you put it back in, and gives the same trace or pair.
-- A target is *within reach* if it lies between the impedances at the least and the greatest length that the call may use. With valid inputs, any other target is refused as `out_of_reach`, with those two impedances and the length that was sought.
+- A target is *within reach* if it lies between the impedances at the least and the greatest length that the call may use. With valid inputs, any other target is refused as `out_of_reach`, with those two impedances and the length that was sought. That's so even if it's within a tenth of an ohm of one of them.
 - With valid inputs, a target within reach is never refused. Any refusal's reason is true. Both are proved for heights from 10^-50 to 10^50, or from 10^-6 to 10^9 for the opt-outs, in whatever unit you use.
 - If the copper is too thick for the height, `width_for` says so whatever the target, unless an input is bad or the permittivity is out of range.
 - The search always ends. **That it finds the target is only tested, and checked on every call:** the answer is put back through the formula, and has to be within 0.1 ohm. A miss would be a bug, and is the only way that these calls can panic.

@@ -67,6 +67,7 @@ pub data Bounds { low: F64, high: F64 }
 
 // Each kind of line has one formula, which is valid for these ratios of width to height and these
 // permittivities, with copper up to `max_thickness_ratio` times the height and the width.
+// Wheeler's formula has no upper permittivity of its own, so stripline shares microstrip's.
 pub table Line | ratios: Bounds                    | permittivities: Bounds           | max_thickness_ratio: F64 {
   microstrip   | Bounds { low: 0.01, high: 100.0 } | Bounds { low: 1.0, high: 128.0 } | 2.0
   stripline    | Bounds { low: 0.01, high: 20.0 }  | Bounds { low: 1.0, high: 128.0 } | 2.0
