@@ -1,40 +1,14 @@
 // Tests the calls for differential pairs, as a user sees them.
 
 import /impedance { Bounds, EtchFault, Input, Line, Pair, PairRange, Refusal, Stackup, pair_range }
-
-const outer = Stackup { line: :microstrip, height: 0.2, thickness: 0.035, permittivity: 4.3 }
-const inner = Stackup { ..outer, line: :stripline }
+import ./helpers {
+  Board, Share, Span, along, expect_printed_reach_is_solved, inner, length_in_range, message, outer,
+  refusal,
+}
 
 const width_ratios = Bounds { low: 0.1, high: 10.0 }
 const gap_ratios = Bounds { low: 0.05, high: 10.0 }
 const permittivities = Bounds { low: 1.0, high: 18.0 }
-
-// Generated floats seldom land in a range, so the tests draw how far along one to go.
-type Share = Int where 0 <= it <= 1000
-
-fn along(share: Share, low: F64, high: F64) -> F64 {
-  (low * (high / low).pow(F64(share) / 1000.0)).clamp(low, high)
-}
-
-data Board { line: Line, height: Share, thickness: Share, permittivity: Share }
-
-fn Board.in_range(self) -> Stackup {
-  height = along(@height, 1e-6, 1e4)
-  thickness = height * along(@thickness, 1e-6, 2.0)
-  Stackup { line: @line, height, thickness, permittivity: along(@permittivity, 1.0, 18.0) }
-}
-
-fn length_in_range(stackup: Stackup, ratios: Bounds, share: Share) -> F64 {
-  narrowest = max(stackup.height * ratios.low, stackup.thickness * (1.0 - 1e-15) / 2.0)
-  along(share, narrowest, stackup.height * ratios.high)
-}
-
-fn refusal<T>(call: fn() -> T fails Refusal) -> Refusal {
-  _ = call() catch e { return e }
-  panic("the call wasn't refused")
-}
-
-fn message<T>(call: fn() -> T fails Refusal) -> Text { refusal(call).text() }
 
 expect pair_range
   == PairRange { width_ratios, gap_ratios, permittivities, max_thickness_ratio: 2.0 }
@@ -143,7 +117,7 @@ test "across the range, impedance rises with the gap, falls with the width, and 
   board: Board,
   share: Share,
 ) {
-  stackup = board.in_range()
+  stackup = board.in_pair_range()
   width = length_in_range(stackup, width_ratios, share)
   gap = length_in_range(stackup, gap_ratios, share)
   var closer = 0.0, narrower = F64.infinity()
@@ -203,17 +177,6 @@ fn Sought.expect_reach(self, stackup: Stackup, given: F64, one: F64, other: F64)
   reach
 }
 
-// Reads the two ends out of a refusal's message, as its user would, and asks for each.
-fn expect_printed_reach_is_solved(solve: fn(F64) -> Pair fails Refusal) {
-  text = message(() => solve(1e300))
-  reach = text.cut_text("only about ").1 else panic("the message has no reach")
-  [low, "to", high, ..] = reach.words().list() else panic("the reach doesn't have two ends")
-  for end in [low, high] {
-    target = end.to_float() else panic("an end isn't a number")
-    expect solve(target).ohms.is_near(target, 1e-5)
-  }
-}
-
 test "USB gets its width, and Ethernet its gap" {
   expect 0.255 <= outer.pair_width_for(gap: 0.15, target_ohms: 90.0).width <= 0.303
   Sought.width.expect_round_trip(outer, 0.15, 90.0)
@@ -226,7 +189,7 @@ test "a target that no gap reaches is told what the gaps do reach" {
   expect Sought.gap.expect_reach(outer, 0.25, near.ohms, far.ohms).low.is_near(48.7, 48.7 * 0.05)
   expect message(() => outer.pair_gap_for(0.25, 125.0))
     == "no gap in range gives 125 ohms, only about 47.81 to 120.1"
-  expect_printed_reach_is_solved(ohms => outer.pair_gap_for(0.25, ohms))
+  expect_printed_reach_is_solved(ohms => outer.pair_gap_for(0.25, ohms).ohms)
 }
 
 test "a target that no width reaches is told what the widths do reach" {
@@ -266,7 +229,7 @@ test "any pair in range can be solved for, and the reach ends at the ends of the
   given_share: Share,
   share: Share,
 ) {
-  stackup = board.in_range()
+  stackup = board.in_pair_range()
   given = length_in_range(stackup, sought.given_ratios, given_share)
   ohms = [0, share, 1000].map(at => {
     sought.pair(stackup, given, length_in_range(stackup, sought.ratios, at)).ohms
@@ -274,7 +237,7 @@ test "any pair in range can be solved for, and the reach ends at the ends of the
 
   sought.expect_round_trip(stackup, given, ohms[1])
   _ = sought.expect_reach(stackup, given, ohms[0], ohms[2])
-  expect_printed_reach_is_solved(target => sought.solve(stackup, given, target))
+  expect_printed_reach_is_solved(target => sought.solve(stackup, given, target).ohms)
 }
 
 // This finds the narrowest length by trial, with half the thickness on each side of a step in the
@@ -284,7 +247,7 @@ test "a pair's reach ends at the last float that's accepted" (
   sought: Sought,
   share: Share,
 ) {
-  unbounded = board.in_range()
+  unbounded = board.in_pair_range()
   (given, widest) = (unbounded.height, 10.0 * unbounded.height)
   step = ((along(share, 0.11, 0.99).bits() >> 20) << 20) + (1 << 19)
   for bits in step - 4..step + 16 {
@@ -338,21 +301,6 @@ fn Sought.explore(self, stackup: Stackup, given: F64, target: F64) -> Pair {
   }
 }
 
-// How far beyond the range a test goes. The widest span alone would seldom draw a likely board.
-table Span | ratios: Bounds                    | max_permittivity: F64 {
-  near     | Bounds { low: 1e-3, high: 1e3 }   | 200.0
-  far      | Bounds { low: 1e-18, high: 1e18 } | 1e12
-  widest   | Bounds { low: 1e-50, high: 1e50 } | F64.max_value()
-}
-
-fn Span.stackup(self, board: Board) -> Stackup {
-  height = along(board.height, 1e-6, 1e4)
-  permittivity = along(board.permittivity, 1.0, @max_permittivity)
-  Stackup { line: board.line, height, thickness: height * @ratio(board.thickness), permittivity }
-}
-
-fn Span.ratio(self, share: Share) -> F64 { along(share, @ratios.low, @ratios.high) }
-
 test "the opt-outs give what's refused by default, and mark it" {
   expect "{outer.extrapolate_pair_impedance(0.25, 2.1)}"
     == "120.16 ohms differential (extrapolated)"
@@ -375,7 +323,7 @@ test "in range, a pair's opt-out gives the same impedance, but still marks it" (
   width_share: Share,
   gap_share: Share,
 ) {
-  stackup = board.in_range()
+  stackup = board.in_pair_range()
   width = length_in_range(stackup, width_ratios, width_share)
   gap = length_in_range(stackup, gap_ratios, gap_share)
   pair = stackup.extrapolate_pair_impedance(width, gap)
@@ -426,7 +374,7 @@ test "an extrapolated pair keeps its order, over long steps and the very slighte
   start: Share,
 ) {
   for span in Span.all {
-    stackup = span.stackup(board)
+    stackup = board.within(span)
     given = stackup.height * span.ratio(given_share)
     sought.expect_order(stackup, given, List.filled_by(101, i => span.ratio(i * 10)))
 
@@ -444,7 +392,7 @@ test "any extrapolated pair can be solved for, and the reach ends at the computa
   share: Share,
 ) {
   for span in Span.all {
-    stackup = span.stackup(board)
+    stackup = board.within(span)
     given = stackup.height * span.ratio(given_share)
     ohms = [1e-50, span.ratio(share), 1e50].map(ratio => {
       sought.extrapolate(stackup, given, stackup.height * ratio).ohms
@@ -462,7 +410,7 @@ test "any extrapolated pair can be solved for, and the reach ends at the computa
         == :out_of_reach(sought.input, target, reach, true)
     }
 
-    expect_printed_reach_is_solved(target => sought.explore(stackup, given, target))
+    expect_printed_reach_is_solved(target => sought.explore(stackup, given, target).ohms)
   }
 }
 
@@ -594,7 +542,7 @@ test "a pair's spread holds every etch, and never shrinks as the tolerance grows
   width_share: Share,
   gap_share: Share,
 ) {
-  stackup = board.in_range()
+  stackup = board.in_pair_range()
   pair = stackup.pair_impedance(
     length_in_range(stackup, width_ratios, width_share.clamp(1, 999)),
     length_in_range(stackup, gap_ratios, gap_share.clamp(1, 999)),
@@ -612,7 +560,7 @@ test "a marked pair's spread holds every etch, and never shrinks as the toleranc
   gap_share: Share,
 ) {
   for span in Span.all {
-    stackup = span.stackup(board)
+    stackup = board.within(span)
     pair = stackup.extrapolate_pair_impedance(
       stackup.height * span.ratio(width_share.clamp(20, 980)),
       stackup.height * span.ratio(gap_share.clamp(20, 980)),

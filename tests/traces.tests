@@ -1,38 +1,10 @@
-const outer = Stackup { line: :microstrip, height: 0.2, thickness: 0.035, permittivity: 4.3 }
-const inner = Stackup { ..outer, line: :stripline }
+// Tests the calls for single traces, as a user sees them.
 
-// Generated floats seldom land in a range, so the tests draw how far along one to go.
-type Share = Int where 0 <= it <= 1000
-
-fn along(share: Share, low: F64, high: F64) -> F64 {
-  (low * (high / low).pow(F64(share) / 1000.0)).clamp(low, high)
+import /impedance { Bounds, EtchFault, Line, Refusal, Stackup, Trace }
+import ./helpers {
+  Board, Share, Span, along, expect_printed_reach_is_solved, inner, message, outer, refusal,
+  width_in_range,
 }
-
-data Board { line: Line, height: Share, thickness: Share, permittivity: Share }
-
-fn Board.in_range(self) -> Stackup {
-  height = along(@height, 1e-6, 1e4)
-  thickness = height * along(@thickness, 1e-6, 2.0)
-  Stackup { line: @line, height, thickness, permittivity: along(@permittivity, 1.0, 128.0) }
-}
-
-// The same, but with copper that may be far too thick.
-fn Board.maybe_too_thick(self) -> Stackup {
-  stackup = @in_range()
-  Stackup { ..stackup, thickness: stackup.height * along(@thickness, 1e-6, 1e3) }
-}
-
-fn Stackup.width_in_range(self, share: Share) -> F64 {
-  narrowest = max(@height * @line.ratios.low, @thickness * (1.0 - 1e-15) / 2.0)
-  along(share, narrowest, @height * @line.ratios.high)
-}
-
-fn refusal<T>(call: fn() -> T fails Refusal) -> Refusal {
-  _ = call() catch e { return e }
-  panic("the call wasn't refused")
-}
-
-fn message<T>(call: fn() -> T fails Refusal) -> Text { refusal(call).text() }
 
 expect outer.impedance(0.35).ohms.is_near(50.7091, 1e-4)
 expect inner.impedance(0.15).ohms.is_near(48.9970, 1e-4)
@@ -94,7 +66,7 @@ test "a flex board still gets its width" {
 }
 
 test "the height allows for rounding in the thickness, and for no more" (board: Board) {
-  stackup = board.in_range()
+  stackup = board.in_trace_range()
   allowed = 2.0 * stackup.height
   rounded = Stackup { ..stackup, thickness: allowed * (1.0 + 5e-16) }
   expect_round_trip(rounded, rounded.impedance(allowed).ohms)
@@ -194,18 +166,18 @@ test "a refusal says what's wrong" {
 }
 
 test "impedance falls across the whole range" (board: Board) {
-  stackup = board.in_range()
+  stackup = board.in_trace_range()
   var previous = F64.infinity()
   for step in 0..=100 {
-    ohms = stackup.impedance(stackup.width_in_range(step * 10)).ohms
+    ohms = stackup.impedance(width_in_range(stackup, step * 10)).ohms
     expect 0.0 < ohms < previous
     previous = ohms
   }
 }
 
 test "the slightest widening never raises the impedance" (board: Board, start: Share) {
-  stackup = board.in_range()
-  var width = stackup.width_in_range(min(start, 999)), previous = stackup.impedance(width).ohms
+  stackup = board.in_trace_range()
+  var width = width_in_range(stackup, min(start, 999)), previous = stackup.impedance(width).ohms
   for growth in [0.0, 1e-13, 1e-10] {
     for _ in 0..30 {
       width = (width * (1.0 + growth)).nextafter(F64.infinity())
@@ -228,14 +200,14 @@ expect outer.width_for(50.7091).width.is_near(0.35, 1e-5)
 expect inner.width_for(48.9970).width.is_near(0.15, 1e-5)
 
 test "the impedance of any width in range can be solved for" (board: Board, share: Share) {
-  stackup = board.in_range()
-  expect_round_trip(stackup, stackup.impedance(stackup.width_in_range(share)).ohms)
+  stackup = board.in_trace_range()
+  expect_round_trip(stackup, stackup.impedance(width_in_range(stackup, share)).ohms)
 }
 
 test "the reach ends exactly at the narrowest and the widest trace" (board: Board) {
-  stackup = board.in_range()
-  high = stackup.impedance(stackup.width_in_range(0)).ohms
-  low = stackup.impedance(stackup.width_in_range(1000)).ohms
+  stackup = board.in_trace_range()
+  high = stackup.impedance(width_in_range(stackup, 0)).ohms
+  low = stackup.impedance(width_in_range(stackup, 1000)).ohms
   expect_round_trip(stackup, high)
   expect_round_trip(stackup, low)
 
@@ -283,8 +255,8 @@ test "the bound on thickness doesn't move a solved width, even near the narrow e
 }
 
 test "a solved width is wide enough for the copper without the allowance" (board: Board) {
-  stackup = board.in_range()
-  highest = stackup.impedance(stackup.width_in_range(0)).ohms
+  stackup = board.in_trace_range()
+  highest = stackup.impedance(width_in_range(stackup, 0)).ohms
   expect stackup.thickness <= 2.0 * stackup.width_for(highest).width
 }
 
@@ -302,7 +274,7 @@ test "a width that only the allowance lets in is within reach" {
 // This finds the narrowest trace by trial, with half the thickness on each side of a step in the
 // ratio's rounding.
 test "the reach ends at the last float that's accepted as a width" (board: Board, share: Share) {
-  unbounded = board.in_range()
+  unbounded = board.in_trace_range()
   step = ((along(share, 0.011, 0.99).bits() >> 20) << 20) + (1 << 19)
   for bits in step - 4..step + 16 {
     stackup = Stackup { ..unbounded, thickness: 2.0 * unbounded.height * F64.from_bits(bits) }
@@ -381,8 +353,8 @@ test "at any height, the narrowest trace is solved for if a normal float can hol
 
 test "every whole number of ohms is solved, unless it's beyond the ends of the range" {
   stackup = Stackup { ..each(outer, inner), permittivity: each(1.0, 4.3, 128.0) }
-  high = stackup.impedance(stackup.width_in_range(0)).ohms
-  low = stackup.impedance(stackup.width_in_range(1000)).ohms
+  high = stackup.impedance(width_in_range(stackup, 0)).ohms
+  low = stackup.impedance(width_in_range(stackup, 1000)).ohms
   for ohms in 1..=500 {
     if low <= F64(ohms) <= high {
       expect_round_trip(stackup, F64(ohms))
@@ -390,13 +362,6 @@ test "every whole number of ohms is solved, unless it's beyond the ends of the r
       expect stackup.width_for(F64(ohms)) fails :out_of_reach(:width, _, _, _)
     }
   }
-}
-
-// Spreads the thickness over all that the opt-out takes, and the permittivity up to 1e12.
-fn Board.anywhere(self) -> Stackup {
-  height = along(@height, 1e-6, 1e4)
-  thickness = height * along(@thickness, 1e-50, 1e50)
-  Stackup { line: @line, height, thickness, permittivity: along(@permittivity, 1.0, 1e12) }
 }
 
 test "the opt-out evaluates what's refused by default, and marks it" {
@@ -415,10 +380,12 @@ test "in range, the opt-out gives the same impedance, but still marks it" (
   board: Board,
   share: Share,
 ) {
-  stackup = board.in_range()
-  width = stackup.width_in_range(share)
-  expect stackup.extrapolate_impedance(width)
-    == Trace { ..stackup.impedance(width), is_extrapolated: true }
+  stackup = board.in_trace_range()
+  width = width_in_range(stackup, share)
+  (marked, checked) = (stackup.extrapolate_impedance(width), stackup.impedance(width))
+  expect (marked.stackup, marked.width, marked.ohms)
+    == (checked.stackup, checked.width, checked.ohms)
+  expect marked.is_extrapolated
 }
 
 test "the mark is printed" {
@@ -430,9 +397,9 @@ test "every impedance that an opt-out prints is marked, and no other is" (
   board: Board,
   share: Share,
 ) {
-  stackup = board.in_range()
-  thick = board.maybe_too_thick()
-  width = stackup.width_in_range(share)
+  stackup = board.in_trace_range()
+  thick = board.within(:thin_or_thick)
+  width = width_in_range(stackup, share)
   expect not "{stackup.impedance(width)}".contains("extrapolated")
   expect "{thick.extrapolate_impedance(width)}".ends_with(" (extrapolated)")
 
@@ -484,7 +451,8 @@ test "at any height, the opt-out solves a target if a normal float can hold its 
 test "the opt-out's reach ends exactly at the narrowest and the widest computable trace" (
   board: Board,
 ) {
-  for stackup in [board.maybe_too_thick(), board.anywhere()] {
+  for span in Span.all {
+    stackup = board.within(span)
     high = stackup.extrapolate_impedance(stackup.height * 1e-50).ohms
     low = stackup.extrapolate_impedance(stackup.height * 1e50).ohms
     expect 0.0 < low < high < F64.infinity()
@@ -507,7 +475,8 @@ test "a hair-thin microstrip still has the higher impedance" {
 }
 
 test "an extrapolated impedance never rises with the width" (board: Board) {
-  for stackup in [board.maybe_too_thick(), board.anywhere()] {
+  for span in Span.all {
+    stackup = board.within(span)
     var previous = F64.max_value()
     for step in 0..=200 {
       ohms = stackup.extrapolate_impedance(stackup.height * along(step * 5, 1e-50, 1e50)).ohms
@@ -518,7 +487,8 @@ test "an extrapolated impedance never rises with the width" (board: Board) {
 }
 
 test "the slightest widening never raises an extrapolated impedance" (board: Board, start: Share) {
-  for stackup in [board.maybe_too_thick(), board.anywhere()] {
+  for span in Span.all {
+    stackup = board.within(span)
     var width = stackup.height * along(start, 1e-49, 1e49), previous = F64.max_value()
     for _ in 0..50 {
       width *= 1.0 + 1e-10
@@ -530,7 +500,8 @@ test "the slightest widening never raises an extrapolated impedance" (board: Boa
 }
 
 test "any extrapolated impedance can be solved for" (board: Board, share: Share) {
-  for stackup in [board.maybe_too_thick(), board.anywhere()] {
+  for span in Span.all {
+    stackup = board.within(span)
     target = stackup.extrapolate_impedance(stackup.height * along(share, 1e-50, 1e50)).ohms
     expect stackup.extrapolate_width_for(target).ohms.is_near(target, 1e-5)
   }
@@ -540,7 +511,7 @@ test "up to the largest permittivity, impedance never rises with the width and c
   board: Board,
 ) {
   permittivity = along(board.permittivity, 1e12, F64.max_value())
-  stackup = Stackup { ..board.anywhere(), permittivity }
+  stackup = Stackup { ..board.within(:any_length), permittivity }
   var previous = F64.max_value()
   for step in 0..=20 {
     ohms = stackup.extrapolate_impedance(stackup.height * along(step * 50, 1e-50, 1e50)).ohms
@@ -568,28 +539,17 @@ test "where a stripline's curve is flat, its impedance still never rises" (
   }
 }
 
-// Reads the two ends out of a refusal's message, as its user would, and asks for each.
-fn expect_printed_reach_is_solved(solve: fn(F64) -> Trace fails Refusal) {
-  text = message(() => solve(1e300))
-  reach = text.cut_text("only about ").1 else panic("the message has no reach")
-  [low, "to", high, ..] = reach.words().list() else panic("the reach doesn't have two ends")
-  for end in [low, high] {
-    target = end.to_float() else panic("an end isn't a number")
-    expect solve(target).ohms.is_near(target, 1e-5)
-  }
-}
-
 test "the impedances that a refusal offers can be solved for" (board: Board) {
-  stackup = board.in_range()
-  expect_printed_reach_is_solved(ohms => stackup.width_for(ohms))
-  expect_printed_reach_is_solved(ohms => board.maybe_too_thick().extrapolate_width_for(ohms))
+  stackup = board.in_trace_range()
+  expect_printed_reach_is_solved(ohms => stackup.width_for(ohms).ohms)
 
   foil = Stackup { ..stackup, thickness: stackup.height * along(board.thickness, 1e-50, 2.0) }
-  expect_printed_reach_is_solved(ohms => foil.width_for(ohms))
+  expect_printed_reach_is_solved(ohms => foil.width_for(ohms).ohms)
 
   // These include reaches that are narrower than a hundredth of an ohm.
-  extreme = board.anywhere()
-  expect_printed_reach_is_solved(ohms => extreme.extrapolate_width_for(ohms))
+  for span in Span.all {
+    expect_printed_reach_is_solved(ohms => board.within(span).extrapolate_width_for(ohms).ohms)
+  }
 }
 
 test "any floats at all get a refusal or a finite impedance" (stackup: Stackup, x: F64) {
@@ -623,8 +583,11 @@ expect "{outer.width_for(50.0).spread(0.02)}" == "48.50 to 51.60 ohms"
 
 test "an extrapolated trace's spread is marked, even in range" {
   expect "{outer.extrapolate_impedance(25.0).spread(0.5)}" == "1.39 to 1.44 ohms (extrapolated)"
-  expect outer.extrapolate_impedance(0.35).spread(0.02)
-    == Spread { ..outer.impedance(0.35).spread(0.02), is_extrapolated: true }
+
+  marked = outer.extrapolate_impedance(0.35).spread(0.02)
+  checked = outer.impedance(0.35).spread(0.02)
+  expect (marked.low_ohms, marked.high_ohms) == (checked.low_ohms, checked.high_ohms)
+  expect marked.is_extrapolated and not marked.is_differential
 }
 
 test "a trace's tolerance has to be a finite number above zero" {
@@ -718,9 +681,9 @@ test "a spread holds every etch, and never shrinks as the tolerance grows" (
   board: Board,
   share: Share,
 ) {
-  stackup = board.in_range()
-  trace = stackup.impedance(stackup.width_in_range(share.clamp(1, 999)))
-  room = min(trace.width - stackup.width_in_range(0), stackup.width_in_range(1000) - trace.width)
+  stackup = board.in_trace_range()
+  trace = stackup.impedance(width_in_range(stackup, share.clamp(1, 999)))
+  room = min(trace.width - width_in_range(stackup, 0), width_in_range(stackup, 1000) - trace.width)
   expect_spreads_hold(trace, 0.999 * room, width => stackup.impedance(width).ohms)
 }
 
@@ -728,7 +691,8 @@ test "a marked spread holds every etch, and never shrinks as the tolerance grows
   board: Board,
   share: Share,
 ) {
-  for stackup in [board.maybe_too_thick(), board.anywhere()] {
+  for span in Span.all {
+    stackup = board.within(span)
     trace = stackup.extrapolate_impedance(stackup.height * along(share, 1e-46, 1e49))
     expect_spreads_hold(
       trace,
