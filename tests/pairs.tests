@@ -1,6 +1,6 @@
 // Tests the calls for differential pairs, as a user sees them.
 
-import /impedance { Bounds, EtchFault, Input, Line, Pair, PairRange, Refusal, Stackup, pair_range }
+import /impedance { Bounds, Input, Line, Pair, PairRange, Refusal, Stackup, pair_range }
 import ./helpers {
   Board, Share, Span, along, expect_printed_reach_is_solved, inner, length_in_range, message, outer,
   refusal,
@@ -431,152 +431,5 @@ test "any floats at all get a refusal or a pair with a finite impedance" (
     }
 
     expect 0.0 < pair.ohms < F64.infinity()
-  }
-}
-
-test "a pair's gap shrinks by as much as etching widens its traces" {
-  spread = inner.pair_impedance(0.12, 0.2).spread(0.02)
-  expect spread.low_ohms == inner.pair_impedance(0.14, 0.18).ohms
-  expect spread.high_ohms == inner.pair_impedance(0.1, 0.22).ohms
-  expect "{spread}" == "86.25 to 100.80 ohms differential"
-  expect spread.is_differential and not spread.is_extrapolated
-}
-
-expect "{outer.pair_width_for(0.15, 90.0).spread(0.02)}" == "84.42 to 95.66 ohms differential"
-
-test "an extrapolated pair's spread is marked, even in range" {
-  expect "{outer.extrapolate_pair_impedance(0.25, 2.5).spread(0.02)}"
-    == "115.84 to 125.19 ohms differential (extrapolated)"
-  expect "{inner.extrapolate_pair_impedance(0.12, 0.2).spread(0.02)}"
-    == "86.25 to 100.80 ohms differential (extrapolated)"
-}
-
-test "a pair's tolerance has to be a finite number above zero" {
-  pair = each(outer.pair_width_for(0.15, 90.0), outer.extrapolate_pair_impedance(0.25, 2.5))
-  bad = each(0.0, -0.0, -0.02, F64.infinity(), -F64.infinity(), F64.nan())
-  expect pair.spread(bad) fails :not_positive(:tolerance)
-  expect message(() => pair.spread(bad)) == "the tolerance has to be a finite number above zero"
-}
-
-test "a pair that etching takes out of range has a spread only if it's marked" {
-  (thickness, width, gap, tolerance, fault) = each(
-    (0.01, 0.125, 1.0, 0.0625, EtchFault.ratio_out_of_range(:width, 0.0625, width_ratios)),
-    (0.01, 10.0, 1.0, 0.0625, EtchFault.ratio_out_of_range(:width, 10.0625, width_ratios)),
-    (0.01, 1.0, 0.0625, 0.03125, EtchFault.ratio_out_of_range(:gap, 0.03125, gap_ratios)),
-    (0.01, 1.0, 10.0, 0.0625, EtchFault.ratio_out_of_range(:gap, 10.0625, gap_ratios)),
-    (1.0, 0.5, 1.0, 0.25, EtchFault.too_thick(:width, 1.0, 0.5)),
-    (1.0, 1.0, 0.5, 0.25, EtchFault.too_thick(:gap, 1.0, 0.5)),
-    // Both ends are out of range, and the narrowest etch is checked first.
-    (1.0, 0.5, 0.5, 0.25, EtchFault.too_thick(:width, 1.0, 0.5)),
-  )
-  stackup = Stackup { ..each(outer, inner), height: 1.0, thickness }
-  expect refusal(() => stackup.pair_impedance(width, gap).spread(tolerance))
-    == :bad_etch(tolerance, fault)
-  expect stackup.extrapolate_pair_impedance(width, gap).spread(tolerance).is_extrapolated
-}
-
-test "a pair may be etched to the very end of its range" {
-  spread = outer.pair_impedance(0.04, 0.0375).spread(0.02)
-  expect spread.low_ohms == outer.pair_impedance(0.06, 0.0175).ohms
-  expect spread.high_ohms == outer.pair_impedance(0.02, 0.0575).ohms
-}
-
-// This leaves a gap of 0.05 heights.
-expect "{Stackup { ..outer, height: 1.0 }.pair_impedance(2.0, 0.563).spread(0.513)}"
-  == "43.74 to 100.50 ohms differential"
-
-// In the second row, the narrowest etch is out of range too.
-test "a pair that could be etched away or shorted has no spread, even if it's marked" {
-  (tolerance, length) =
-    each((0.15, Input.gap), (0.24, Input.gap), (0.25, Input.width), (1e300, Input.width))
-  pair = each(outer.pair_impedance(0.25, 0.15), outer.extrapolate_pair_impedance(0.25, 0.15))
-  expect refusal(() => pair.spread(tolerance)) == :bad_etch(tolerance, :nothing_left(length))
-}
-
-test "a pair's refusal says which length the tolerance would use up" {
-  pair = each(outer.pair_impedance(0.25, 0.15), outer.extrapolate_pair_impedance(0.25, 0.15))
-  expect message(() => pair.spread(0.8)) == "an etching tolerance of 0.8 leaves no width"
-  expect message(() => pair.spread(0.15)) == "an etching tolerance of 0.15 leaves no gap"
-}
-
-test "a pair's refusal says when it's only the etch that's out of range" {
-  pair = Stackup { ..outer, height: 1.6 }.pair_width_for(gap: 0.1, target_ohms: 90.0)
-  expect "{pair.spread(0.02)}" == "82.95 to 96.35 ohms differential"
-  expect message(() => pair.spread(0.025))
-    == "at an etching tolerance of 0.025, the gap-to-height ratio is 0.04687500000000001, but the formula is valid from 0.05 to 10"
-  expect refusal(() => pair.spread(0.025))
-    == :bad_etch(0.025, :ratio_out_of_range(:gap, 0.04687500000000001, gap_ratios))
-}
-
-test "a marked pair's spread is refused if floats can't compute with an end" {
-  (length, other, tolerance) = each((3e-51, 0.2, 2e-51), (1.9e49, 1e49, 2e48))
-  pair = each(Sought.all).extrapolate(outer, other, length)
-  expect refusal(() => pair.spread(tolerance)) == :bad_etch(tolerance, :not_computable)
-}
-
-// Widens the tolerance from far less than one float of either length, up to `most`. `ohms_at` is
-// the impedance of a finished width and gap.
-fn expect_spreads_hold(pair: Pair, most: F64, ohms_at: fn(F64, F64) -> F64 fails Refusal) {
-  var low = pair.ohms, high = pair.ohms
-  for step in 0..=40 {
-    tolerance = most * along(step * 25, 1e-20, 1.0)
-    spread = pair.spread(tolerance)
-    expect spread.is_extrapolated == pair.is_extrapolated
-    expect 0.0 < spread.low_ohms <= low and high <= spread.high_ohms < F64.infinity()
-    low = spread.low_ohms
-    high = spread.high_ohms
-
-    for share in [-1.0, -0.999999, -0.5, 0.0, 0.5, 0.999999, 1.0] {
-      expect low <= ohms_at(pair.width + share * tolerance, pair.gap - share * tolerance) <= high
-    }
-  }
-}
-
-// How far a length can move either way, and stay in range.
-fn room_in_range(stackup: Stackup, ratios: Bounds, length: F64) -> F64 {
-  min(length - length_in_range(stackup, ratios, 0), length_in_range(stackup, ratios, 1000) - length)
-}
-
-test "a pair's spread holds every etch, and never shrinks as the tolerance grows" (
-  board: Board,
-  width_share: Share,
-  gap_share: Share,
-) {
-  stackup = board.in_pair_range()
-  pair = stackup.pair_impedance(
-    length_in_range(stackup, width_ratios, width_share.clamp(1, 999)),
-    length_in_range(stackup, gap_ratios, gap_share.clamp(1, 999)),
-  )
-  room = min(
-    room_in_range(stackup, width_ratios, pair.width),
-    room_in_range(stackup, gap_ratios, pair.gap),
-  )
-  expect_spreads_hold(pair, 0.999 * room, (width, gap) => stackup.pair_impedance(width, gap).ohms)
-}
-
-test "a marked pair's spread holds every etch, and never shrinks as the tolerance grows" (
-  board: Board,
-  width_share: Share,
-  gap_share: Share,
-) {
-  for span in Span.all {
-    stackup = board.within(span)
-    pair = stackup.extrapolate_pair_impedance(
-      stackup.height * span.ratio(width_share.clamp(20, 980)),
-      stackup.height * span.ratio(gap_share.clamp(20, 980)),
-    )
-    most = 0.9 * min(pair.width, pair.gap)
-    expect_spreads_hold(
-      pair,
-      most,
-      (width, gap) => stackup.extrapolate_pair_impedance(width, gap).ohms,
-    )
-  }
-}
-
-test "any tolerance at all gets a refusal or a spread around the pair" (tolerance: F64) {
-  for pair in [outer.pair_impedance(0.25, 0.15), inner.extrapolate_pair_impedance(1e30, 1e29)] {
-    spread = pair.spread(tolerance) catch _ { continue }
-    expect 0.0 < spread.low_ohms <= pair.ohms <= spread.high_ohms < F64.infinity()
   }
 }

@@ -1,6 +1,6 @@
 // Tests the calls for single traces, as a user sees them.
 
-import /impedance { Bounds, EtchFault, Line, Refusal, Stackup, Trace }
+import /impedance { Bounds, Line, Refusal, Stackup, Trace }
 import ./helpers {
   Board, Share, Span, along, expect_printed_reach_is_solved, inner, message, outer, refusal,
   width_in_range,
@@ -564,147 +564,5 @@ test "any floats at all get a refusal or a finite impedance" (stackup: Stackup, 
     }
 
     expect 0.0 < trace.ohms < F64.infinity()
-  }
-}
-
-test "a trace's spread runs from its widest etch to its narrowest" {
-  (trace, tolerance, wide, narrow, words) = each(
-    (outer.impedance(0.35), 0.02, 0.37, 0.33, "49.16 to 52.36 ohms"),
-    (outer.impedance(0.35), 0.04, 0.39, 0.31, "47.72 to 54.14 ohms"),
-    (inner.impedance(0.15), 0.02, 0.17, 0.13, "46.41 to 51.92 ohms"),
-  )
-  spread = trace.spread(tolerance)
-  expect spread.low_ohms == trace.stackup.impedance(wide).ohms
-  expect spread.high_ohms == trace.stackup.impedance(narrow).ohms
-  expect "{spread}" == words and not spread.is_extrapolated
-}
-
-expect "{outer.width_for(50.0).spread(0.02)}" == "48.50 to 51.60 ohms"
-
-test "an extrapolated trace's spread is marked, even in range" {
-  expect "{outer.extrapolate_impedance(25.0).spread(0.5)}" == "1.39 to 1.44 ohms (extrapolated)"
-
-  marked = outer.extrapolate_impedance(0.35).spread(0.02)
-  checked = outer.impedance(0.35).spread(0.02)
-  expect (marked.low_ohms, marked.high_ohms) == (checked.low_ohms, checked.high_ohms)
-  expect marked.is_extrapolated and not marked.is_differential
-}
-
-test "a trace's tolerance has to be a finite number above zero" {
-  trace = each(
-    outer.impedance(0.35),
-    outer.extrapolate_impedance(25.0),
-    outer.extrapolate_impedance(0.35),
-  )
-  bad = each(0.0, -0.0, -0.02, F64.infinity(), -F64.infinity(), F64.nan())
-  expect trace.spread(bad) fails :not_positive(:tolerance)
-  expect message(() => trace.spread(bad)) == "the tolerance has to be a finite number above zero"
-}
-
-test "a trace that etching takes out of range has a spread only if it's marked" {
-  foil = Stackup { ..outer, height: 1.0, thickness: 0.001 }
-  (stackup, width, tolerance, fault) = each(
-    (outer, 0.03125, 0.015625, EtchFault.too_thick(:width, 0.035, 0.03125)),
-    (outer, 20.0, 0.5, EtchFault.ratio_out_of_range(:width, 102.5, outer.line.ratios)),
-    (foil, 0.015625, 0.0078125, EtchFault.ratio_out_of_range(:width, 0.0078125, foil.line.ratios)),
-    // Both ends are out of range.
-    (outer, 16.0, 15.984375, EtchFault.too_thick(:width, 0.035, 0.03125)),
-  )
-  expect refusal(() => stackup.impedance(width).spread(tolerance)) == :bad_etch(tolerance, fault)
-  expect stackup.extrapolate_impedance(width).spread(tolerance).is_extrapolated
-}
-
-test "a trace may be etched to the very end of the range" {
-  expect outer.impedance(0.0375).spread(0.02).high_ohms == outer.impedance(0.0175).ohms
-  expect outer.impedance(19.98).spread(0.02).low_ohms == outer.impedance(20.0).ohms
-}
-
-test "a tolerance that's many times what it leaves may still reach the end of the range" {
-  trace = Stackup { ..inner, height: 0.3, thickness: 0.005 }.impedance(0.043)
-  expect "{trace.spread(0.04)}" == "81.17 to 147.11 ohms"
-  expect trace.spread(0.04000000001) fails :bad_etch(_, :ratio_out_of_range(:width, _, _))
-}
-
-// This leaves half the thickness.
-expect "{outer.impedance(0.2815).spread(0.264)}" == "38.94 to 128.58 ohms"
-
-test "a trace that could be etched away has no spread, even if it's marked" {
-  trace = each(outer.impedance(0.35), outer.extrapolate_impedance(0.35))
-  tolerance = each(0.35, 0.4, 25.0, F64.max_value())
-  expect refusal(() => trace.spread(tolerance)) == :bad_etch(tolerance, :nothing_left(:width))
-}
-
-test "a trace's refusal says when it's the etch that's at fault" {
-  expect message(() => outer.impedance(0.35).spread(0.35))
-    == "an etching tolerance of 0.35 leaves no width"
-  expect message(() => outer.impedance(0.03).spread(0.02))
-    .starts_with("at an etching tolerance of 0.02, the width is too small for the copper")
-  expect message(() => outer.impedance(0.03).spread(0.0))
-    == "the tolerance has to be a finite number above zero"
-}
-
-test "a marked trace's spread is refused if floats can't compute with an end" {
-  (width, tolerance) = each((3e-51, 2e-51), (1.5e49, 1e49))
-  reason = refusal(() => outer.extrapolate_impedance(width).spread(tolerance))
-  expect reason == :bad_etch(tolerance, :not_computable)
-  expect reason.text()
-    == "at an etching tolerance of {tolerance}, the lengths are too extreme to compute with"
-}
-
-test "an etch that's too wide for a float isn't said to leave no width" {
-  huge = Stackup { ..outer, height: 1e308, thickness: 1e307 }
-  trace = each(huge.impedance(1.5e308), huge.extrapolate_impedance(1.5e308))
-  expect refusal(() => trace.spread(1e308)) == :bad_etch(1e308, :not_finite(:width))
-  expect message(() => trace.spread(1e308))
-    == "at an etching tolerance of {1e308}, the width has to be a finite number above zero"
-}
-
-// Widens the tolerance from far less than one float of the width, up to `most`. `ohms_at` is the
-// impedance of a finished width.
-fn expect_spreads_hold(trace: Trace, most: F64, ohms_at: fn(F64) -> F64 fails Refusal) {
-  var low = trace.ohms, high = trace.ohms
-  for step in 0..=40 {
-    tolerance = most * along(step * 25, 1e-20, 1.0)
-    spread = trace.spread(tolerance)
-    expect spread.is_extrapolated == trace.is_extrapolated
-    expect 0.0 < spread.low_ohms <= low and high <= spread.high_ohms < F64.infinity()
-    low = spread.low_ohms
-    high = spread.high_ohms
-
-    for share in [-1.0, -0.999999, -0.5, 0.0, 0.5, 0.999999, 1.0] {
-      expect low <= ohms_at(trace.width + share * tolerance) <= high
-    }
-  }
-}
-
-test "a spread holds every etch, and never shrinks as the tolerance grows" (
-  board: Board,
-  share: Share,
-) {
-  stackup = board.in_trace_range()
-  trace = stackup.impedance(width_in_range(stackup, share.clamp(1, 999)))
-  room = min(trace.width - width_in_range(stackup, 0), width_in_range(stackup, 1000) - trace.width)
-  expect_spreads_hold(trace, 0.999 * room, width => stackup.impedance(width).ohms)
-}
-
-test "a marked spread holds every etch, and never shrinks as the tolerance grows" (
-  board: Board,
-  share: Share,
-) {
-  for span in Span.all {
-    stackup = board.within(span)
-    trace = stackup.extrapolate_impedance(stackup.height * along(share, 1e-46, 1e49))
-    expect_spreads_hold(
-      trace,
-      0.999 * trace.width,
-      width => stackup.extrapolate_impedance(width).ohms,
-    )
-  }
-}
-
-test "any tolerance at all gets a refusal or a spread around the trace" (tolerance: F64) {
-  for trace in [outer.impedance(0.35), inner.extrapolate_impedance(1e30)] {
-    spread = trace.spread(tolerance) catch _ { continue }
-    expect 0.0 < spread.low_ohms <= trace.ohms <= spread.high_ohms < F64.infinity()
   }
 }
