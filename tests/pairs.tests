@@ -184,6 +184,26 @@ test "USB gets its width, and Ethernet its gap" {
   Sought.gap.expect_round_trip(outer, 0.25, 100.0)
 }
 
+test "a stripline pair gets its width and its gap, or is told what the gaps reach" {
+  expect inner.pair_width_for(gap: 0.2, target_ohms: 100.0).width.to_fixed(4) == "0.0968"
+  expect inner.pair_gap_for(width: 0.12, target_ohms: 90.0).gap.to_fixed(4) == "0.1699"
+  expect message(() => inner.pair_gap_for(width: 0.12, target_ohms: 120.0))
+    == "no gap in range gives 120 ohms, only about 37.58 to 106.87"
+}
+
+test "a pair's solved length keeps its last digits, even near the ends of the range" {
+  (sought, stackup, given, target, length) = each(
+    (Sought.width, outer, 0.15, 26.87, 1.999048568513938),
+    (Sought.width, outer, 0.15, 90.0, 0.27860217914908814),
+    (Sought.width, outer, 0.15, 189.11, 0.020005818310863097),
+    (Sought.width, inner, 0.15, 90.0, 0.10978084699671334),
+    (Sought.gap, outer, 0.25, 47.81, 0.017504084766349962),
+    (Sought.gap, outer, 0.25, 100.0, 0.19508181470145056),
+    (Sought.gap, inner, 0.12, 90.0, 0.16987970100398012),
+  )
+  expect sought.of(sought.solve(stackup, given, target)).is_near(length, length * 1e-12)
+}
+
 test "a target that no gap reaches is told what the gaps do reach" {
   (near, far) = (outer.pair_impedance(0.25, 0.0175), outer.pair_impedance(0.25, 2.0))
   expect Sought.gap.expect_reach(outer, 0.25, near.ohms, far.ohms).low.is_near(48.7, 48.7 * 0.05)
@@ -346,6 +366,23 @@ test "every call for a pair refuses what can't exist, even an opt-out" {
   expect sought.solve(outer, 0.2, bad) fails :not_positive(:target)
   expect sought.explore(outer, 0.2, bad) fails :not_positive(:target)
 }
+
+// Each row mends the fault that the one above was refused for.
+test "the opt-out refuses a pair's faults in order" {
+  (width, gap, height, thickness, permittivity, reason) = each(
+    (0.0, 0.0, 0.0, 0.0, 0.5, Refusal.not_positive(:width)),
+    (1e-60, 0.0, 0.0, 0.0, 0.5, Refusal.not_positive(:gap)),
+    (1e-60, 0.2, 0.0, 0.0, 0.5, Refusal.not_positive(:height)),
+    (1e-60, 0.2, 0.2, 0.0, 0.5, Refusal.not_positive(:thickness)),
+    (1e-60, 0.2, 0.2, 0.035, 0.5, Refusal.impossible_permittivity),
+    (1e-60, 0.2, 0.2, 0.035, 4.3, Refusal.not_computable),
+  )
+  stackup = Stackup { line: each(Line.all), height, thickness, permittivity }
+  expect refusal(() => stackup.extrapolate_pair_impedance(width, gap)) == reason
+}
+
+expect message(() => outer.extrapolate_pair_impedance(1e-60, 0.2))
+  == "the lengths are too extreme to compute with"
 
 test "a pair's opt-outs refuse lengths that floats can't compute with" {
   extreme = each(1.99e-51, 2.01e49)

@@ -36,6 +36,21 @@ test "a pair's gap shrinks by as much as etching widens its traces" {
 
 expect "{outer.pair_width_for(0.15, 90.0).spread(0.02)}" == "84.42 to 95.66 ohms differential"
 
+test "a solved gap has a spread, as a solved width does" {
+  expect "{outer.pair_gap_for(0.25, 100.0).spread(0.02)}" == "94.46 to 105.78 ohms differential"
+}
+
+test "the lengths and the tolerance may be in mils" {
+  mils = Stackup { ..outer, height: 8.0, thickness: 1.4 }
+  trace = mils.width_for(50.0)
+  expect trace.width.to_fixed(3) == "14.360"
+  expect "{trace.spread(0.8)}" == "48.50 to 51.60 ohms"
+
+  pair = mils.pair_width_for(gap: 6.0, target_ohms: 90.0)
+  expect pair.width.to_fixed(3) == "11.144"
+  expect "{pair.spread(0.8)}" == "84.42 to 95.66 ohms differential"
+}
+
 test "an extrapolated trace's spread is marked, even in range" {
   expect "{outer.extrapolate_impedance(25.0).spread(0.5)}" == "1.39 to 1.44 ohms (extrapolated)"
 
@@ -50,6 +65,15 @@ test "an extrapolated pair's spread is marked, even in range" {
     == "115.84 to 125.19 ohms differential (extrapolated)"
   expect "{inner.extrapolate_pair_impedance(0.12, 0.2).spread(0.02)}"
     == "86.25 to 100.80 ohms differential (extrapolated)"
+}
+
+test "what an opt-out solves has a marked spread, if some width is left" {
+  trace = outer.extrapolate_width_for(150.0)
+  expect "{trace.spread(0.002)}" == "144.41 to 158.23 ohms (extrapolated)"
+  expect message(() => trace.spread(0.02)) == "an etching tolerance of 0.02 leaves no width"
+
+  pair = outer.extrapolate_pair_width_for(gap: 0.15, target_ohms: 20.0)
+  expect "{pair.spread(0.02)}" == "19.72 to 20.26 ohms differential (extrapolated)"
 }
 
 // A spread holds every etch.
@@ -224,6 +248,13 @@ test "a trace that etching takes out of range has a spread only if it's marked" 
   expect stackup.extrapolate_impedance(width).spread(tolerance).is_extrapolated
 }
 
+test "a trace's etch has to be in the range of its own line" {
+  widest = inner.impedance(4.0)
+  expect message(() => widest.spread(0.1))
+    == "at an etching tolerance of 0.1, the width-to-height ratio is 20.499999999999996, but the formula is valid from 0.01 to 20"
+  expect "{outer.impedance(4.0).spread(0.1)}" == "7.87 to 8.23 ohms"
+}
+
 test "a pair that etching takes out of range has a spread only if it's marked" {
   (thickness, width, gap, tolerance, fault) = each(
     (
@@ -300,6 +331,13 @@ test "an etch that's too wide for a float isn't said to leave no width" {
   expect refusal(() => trace.spread(1e308)) == :bad_etch(1e308, :not_finite(:width))
   expect message(() => trace.spread(1e308))
     == "at an etching tolerance of {1e308}, the width has to be a finite number above zero"
+}
+
+test "a gap that etching makes too large for a float is refused, marked or not" {
+  huge = Stackup { ..outer, height: 1e308, thickness: 1e307 }
+  pair = each(huge.pair_impedance(1e308, 1.5e308), huge.extrapolate_pair_impedance(1e308, 1.5e308))
+  expect pair.ohms.to_fixed(2) == "123.44"
+  expect refusal(() => pair.spread(5e307)) == :bad_etch(5e307, :not_finite(:gap))
 }
 
 // Returns the words of a call's refusal, or none if it succeeds.
