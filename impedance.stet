@@ -93,7 +93,7 @@ pub type Trace {
   pub readonly is_extrapolated: Bool,
 }
   claim is_physical(@stackup, @width)
-  claim @is_extrapolated or is_in_range(@stackup, @width, 1e-14)
+  claim @is_extrapolated or is_trace_in_range(@stackup, @width, 1e-14)
   claim is_computable(@stackup, @width, 1e-14)
     and is_computable(@stackup, @stackup.thickness, 1e-14)
   claim identical(@ohms, formula_ohms(@stackup, @width / @stackup.height))
@@ -205,22 +205,13 @@ pub fn Stackup.impedance(self, width: F64) -> Trace fails Refusal uses nothing {
   claim if succeeds { identical(result.stackup, self) and result.width == width }
   claim if succeeds { not result.is_extrapolated }
   claim if is_physical(self, width)
-      and is_in_range(self, width, 0.0)
+      and is_trace_in_range(self, width, 0.0)
       and is_computable(self, @thickness, 0.0) {
     succeeds
   }
 
-  claim if fails refusal {
-    match refusal {
-      :ratio_out_of_range(:width, ratio, valid) => is_ratio_outside(self, width, ratio, valid)
-      :permittivity_out_of_range(value, valid) => is_permittivity_too_high(self, value, valid)
-      :too_thick(:height, thickness, allowed) => is_too_thick(self, @height, thickness, allowed)
-      :too_thick(:width, thickness, allowed) =>
-        is_too_thick(self, width, thickness, allowed) and is_thin_enough(self, @height, 1e-14)
-      :not_computable => not is_computable(self, @thickness, 0.0)
-      else => names_a_bad_input(refusal, self, :width, width)
-    }
-  }
+  claim if fails refusal { refusal.is_true_of(self, :width, width, trace_widths(@line)) }
+  claim if fails :too_thick(:width, _, _) { is_thin_enough(self, @height, 1e-14) }
 
   check_positive(width, :width)
   @check_physical()
@@ -243,7 +234,7 @@ pub fn Stackup.width_for(self, target_ohms: F64) -> Trace fails Refusal uses not
   claim if fails :out_of_reach(_, _, _, is_extrapolated) { not is_extrapolated }
   claim if succeeds { (result.ohms - target_ohms).abs() <= 0.1 }
 
-  spec reach = reach_of(self, ratios_in_range(self, valid_ratios(@line)))
+  spec reach = reach_of(self, ratios_in_range(self, trace_widths(@line).ratios))
   spec is_searchable = is_physical(self, target_ohms)
     and @permittivity <= 128.0
     and is_thin_enough(self, @height, 0.0)
@@ -267,11 +258,11 @@ pub fn Stackup.width_for(self, target_ohms: F64) -> Trace fails Refusal uses not
     match refusal {
       :out_of_reach(:width, target, reachable, _) =>
         target == target_ohms and identical(reachable, reach) and not is_within(target, reach)
-      :permittivity_out_of_range(value, valid) => is_permittivity_too_high(self, value, valid)
-      :too_thick(:height, thickness, allowed) => is_too_thick(self, @height, thickness, allowed)
+      :permittivity_out_of_range(_, _) | :too_thick(:height, _, _) =>
+        refusal.is_true_of(self, :height, @height, trace_widths(@line))
       :not_computable => not (is_computable(self, @thickness, 0.0) and is_height_moderate)
       :ratio_out_of_range(:width, _, _) | :too_thick(:width, _, _) => not is_height_moderate
-      else => names_a_bad_input(refusal, self, :target, target_ohms)
+      else => refusal.names_a_bad_input(self, :target, target_ohms)
     }
   }
 
@@ -312,7 +303,7 @@ pub restricted fn Stackup.extrapolate_impedance(self, width: F64) -> Trace fails
     match refusal {
       :not_computable =>
         not (is_computable(self, width, 0.0) and is_computable(self, @thickness, 0.0))
-      else => names_a_bad_input(refusal, self, :width, width)
+      else => refusal.names_a_bad_input(self, :width, width)
     }
   }
 
@@ -347,7 +338,7 @@ pub restricted fn Stackup.extrapolate_width_for(self, target_ohms: F64) -> Trace
       :out_of_reach(:width, target, reachable, _) =>
         target == target_ohms and identical(reachable, reach) and not is_within(target, reach)
       :not_computable => not (is_computable(self, @thickness, 0.0) and is_height_moderate)
-      else => names_a_bad_input(refusal, self, :target, target_ohms)
+      else => refusal.names_a_bad_input(self, :target, target_ohms)
     }
   }
 
@@ -493,42 +484,26 @@ fn Stackup.check_permittivity_range(self, valid: Bounds) {
   if not valid.has(@permittivity) { fail Refusal.permittivity_out_of_range(@permittivity, valid) }
 }
 
-fn Stackup.check_ratio(
-  self,
-  length: F64,
-  input: Input,
-  valid: Bounds,
-  allowance: F64 = rounding_allowance,
-) {
+fn Stackup.check_ratio(self, length: F64, input: Input, valid: Bounds) {
   ratio = length / @height
-  if not valid.has_ratio(ratio, allowance) { fail Refusal.ratio_out_of_range(input, ratio, valid) }
+  if not valid.has_ratio(ratio) { fail Refusal.ratio_out_of_range(input, ratio, valid) }
 }
 
-fn Stackup.check_thickness(
-  self,
-  length: F64,
-  input: Input,
-  max_ratio: F64,
-  allowance: F64 = rounding_allowance,
-) {
-  spec is_applicable = max_ratio == 2.0 and is_positive(@thickness) and is_positive(length)
-
-  claim if is_applicable and allowance == rounding_allowance {
+fn Stackup.check_thickness(self, length: F64, input: Input, max_ratio: F64) {
+  claim if max_ratio == 2.0 and is_positive(@thickness) and is_positive(length) {
     if fails { not is_thin_enough(self, length, 0.0) } else { is_thin_enough(self, length, 1e-14) }
   }
 
-  claim if is_applicable and allowance == etching_allowance {
-    if fails {
-      @thickness > 2.0 * length and not is_thin_enough(self, length, 5e-12)
-    } else {
-      is_thin_enough(self, length, 1e-10)
-    }
+  allowed = max_ratio * length
+  if @is_thicker_than(allowed, rounding_allowance) {
+    fail Refusal.too_thick(input, @thickness, allowed)
   }
+}
 
+fn Stackup.is_thicker_than(self, allowed: F64, allowance: F64) -> Bool {
   proof an_allowance_only_lessens(@thickness)
 
-  allowed = max_ratio * length
-  if @thickness * (1.0 - allowance) > allowed { fail Refusal.too_thick(input, @thickness, allowed) }
+  @thickness * (1.0 - allowance) > allowed
 }
 
 proof fn an_allowance_only_lessens(thickness: F64) {
@@ -613,11 +588,16 @@ spec fn is_physical(stackup: Stackup, given: F64) -> Bool {
     and 1.0 <= stackup.permittivity < F64.infinity()
 }
 
-spec fn valid_ratios(line: Line) -> Bounds {
-  match line {
+// Where a formula is valid, as far as one length goes. The ratios are that length's to the height.
+spec data Limits { ratios: Bounds, max_permittivity: F64 }
+
+spec fn trace_widths(line: Line) -> Limits {
+  ratios = match line {
     :microstrip => Bounds { low: 0.01, high: 100.0 }
     :stripline => Bounds { low: 0.01, high: 20.0 }
   }
+
+  Limits { ratios, max_permittivity: 128.0 }
 }
 
 // True of the ratios in each range that the package has.
@@ -630,12 +610,17 @@ spec fn ratios_in_range(stackup: Stackup, valid: Bounds) -> Bounds {
   Bounds { ..valid, low: max(valid.low, stackup.thickness * (1.0 - 1e-15) / 2.0 / stackup.height) }
 }
 
-spec fn is_in_range(stackup: Stackup, width: F64, slack: F64) -> Bool {
-  valid = valid_ratios(stackup.line)
-  valid.low * (1.0 - slack) <= width / stackup.height <= valid.high * (1.0 + slack)
-    and 1.0 <= stackup.permittivity <= 128.0
+// True if the stackup and this one length are in range.
+spec fn is_in_range(stackup: Stackup, length: F64, limits: Limits, slack: F64) -> Bool {
+  valid = limits.ratios
+  valid.low * (1.0 - slack) <= length / stackup.height <= valid.high * (1.0 + slack)
+    and 1.0 <= stackup.permittivity <= limits.max_permittivity
     and is_thin_enough(stackup, stackup.height, slack)
-    and is_thin_enough(stackup, width, slack)
+    and is_thin_enough(stackup, length, slack)
+}
+
+spec fn is_trace_in_range(stackup: Stackup, width: F64, slack: F64) -> Bool {
+  is_in_range(stackup, width, trace_widths(stackup.line), slack)
 }
 
 spec fn is_thin_enough(stackup: Stackup, length: F64, slack: F64) -> Bool {
@@ -662,9 +647,36 @@ spec fn reach_of(stackup: Stackup, ratios: Bounds) -> Bounds {
 
 spec fn is_within(value: F64, bounds: Bounds) -> Bool { bounds.low <= value <= bounds.high }
 
-// True if the refusal is about an input that no board could have, and names the right one.
-spec fn names_a_bad_input(refusal: Refusal, stackup: Stackup, name: Input, given: F64) -> Bool {
-  match refusal {
+// True if the refusal is about a real fault in the stackup or in the length called `name`, and
+// gives the right figures.
+spec fn Refusal.is_true_of(
+  self,
+  stackup: Stackup,
+  name: Input,
+  length: F64,
+  limits: Limits,
+) -> Bool {
+  match self {
+    :permittivity_out_of_range(value, valid) => value == stackup.permittivity
+      and value > limits.max_permittivity
+      and valid == Bounds { low: 1.0, high: limits.max_permittivity }
+    :ratio_out_of_range(input, ratio, valid) => input == name
+      and ratio == length / stackup.height
+      and valid == limits.ratios
+      and not is_within(ratio, limits.ratios)
+    :too_thick(:height, thickness, allowed) =>
+      is_too_thick(stackup, stackup.height, thickness, allowed)
+    :too_thick(input, thickness, allowed) =>
+      input == name and is_too_thick(stackup, length, thickness, allowed)
+    :not_computable => not is_computable(stackup, stackup.thickness, 0.0)
+    else => @names_a_bad_input(stackup, name, length)
+  }
+}
+
+// The part of `is_true_of` that needs no limits, and so suits an opt-out or a target too. It's true
+// if the refusal is about an input that no board could have, and names the right one.
+spec fn Refusal.names_a_bad_input(self, stackup: Stackup, name: Input, given: F64) -> Bool {
+  match self {
     :not_positive(:height) => not is_positive(stackup.height)
     :not_positive(:thickness) => not is_positive(stackup.thickness)
     :not_positive(input) => input == name and not is_positive(given)
@@ -673,18 +685,6 @@ spec fn names_a_bad_input(refusal: Refusal, stackup: Stackup, name: Input, given
   }
 }
 
-spec fn is_permittivity_too_high(stackup: Stackup, reported: F64, valid: Bounds) -> Bool {
-  reported == stackup.permittivity
-    and reported > 128.0
-    and valid == Bounds { low: 1.0, high: 128.0 }
-}
-
 spec fn is_too_thick(stackup: Stackup, length: F64, reported: F64, allowed: F64) -> Bool {
   reported == stackup.thickness and allowed == 2.0 * length and reported > allowed
-}
-
-spec fn is_ratio_outside(stackup: Stackup, width: F64, reported: F64, valid: Bounds) -> Bool {
-  reported == width / stackup.height
-    and valid == valid_ratios(stackup.line)
-    and not is_within(reported, valid)
 }

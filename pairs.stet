@@ -62,8 +62,8 @@ pub fn Stackup.pair_impedance(self, width: F64, gap: F64) -> Pair fails Refusal 
   }
 
   claim if fails refusal {
-    is_true_of(refusal, self, :width, width, pair_widths())
-      or is_true_of(refusal, self, :gap, gap, pair_gaps())
+    refusal.is_true_of(self, :width, width, pair_widths())
+      or refusal.is_true_of(self, :gap, gap, pair_gaps())
   }
 
   check_positive(width, :width)
@@ -91,7 +91,7 @@ pub fn Stackup.pair_width_for(self, gap: F64, target_ohms: F64) -> Pair fails Re
   claim if succeeds { not result.is_extrapolated }
   claim if succeeds { (result.ohms - target_ohms).abs() <= 0.1 }
 
-  spec reach = width_reach_of(self, gap, ratios_in_range(self, pair_widths()))
+  spec reach = width_reach_of(self, gap, ratios_in_range(self, pair_widths().ratios))
   spec is_searchable = is_positive(target_ohms) and is_valid_beside(self, gap, pair_gaps())
   spec is_height_moderate = 1e-50 <= @height <= 1e50
 
@@ -107,7 +107,7 @@ pub fn Stackup.pair_width_for(self, gap: F64, target_ohms: F64) -> Pair fails Re
       :not_positive(:target) => not is_positive(target_ohms)
       :not_computable => not (is_computable(self, @thickness, 0.0) and is_height_moderate)
       :ratio_out_of_range(:width, _, _) | :too_thick(:width, _, _) => not is_height_moderate
-      else => is_true_of(refusal, self, :gap, gap, pair_gaps())
+      else => refusal.is_true_of(self, :gap, gap, pair_gaps())
     }
   }
 
@@ -134,7 +134,7 @@ pub fn Stackup.pair_gap_for(self, width: F64, target_ohms: F64) -> Pair fails Re
   claim if succeeds { not result.is_extrapolated }
   claim if succeeds { (result.ohms - target_ohms).abs() <= 0.1 }
 
-  spec reach = gap_reach_of(self, width, ratios_in_range(self, pair_gaps()))
+  spec reach = gap_reach_of(self, width, ratios_in_range(self, pair_gaps().ratios))
   spec is_searchable = is_positive(target_ohms) and is_valid_beside(self, width, pair_widths())
   spec is_height_moderate = 1e-50 <= @height <= 1e50
 
@@ -150,7 +150,7 @@ pub fn Stackup.pair_gap_for(self, width: F64, target_ohms: F64) -> Pair fails Re
       :not_positive(:target) => not is_positive(target_ohms)
       :not_computable => not (is_computable(self, @thickness, 0.0) and is_height_moderate)
       :ratio_out_of_range(:gap, _, _) | :too_thick(:gap, _, _) => not is_height_moderate
-      else => is_true_of(refusal, self, :width, width, pair_widths())
+      else => refusal.is_true_of(self, :width, width, pair_widths())
     }
   }
 
@@ -188,8 +188,8 @@ pub restricted fn Stackup.extrapolate_pair_impedance(self, width: F64, gap: F64)
     match refusal {
       :not_computable =>
         not (is_computable_beside(self, width, 0.0) and is_computable(self, gap, 0.0))
-      else => names_a_bad_input(refusal, self, :width, width)
-        or names_a_bad_input(refusal, self, :gap, gap)
+      else =>
+        refusal.names_a_bad_input(self, :width, width) or refusal.names_a_bad_input(self, :gap, gap)
     }
   }
 
@@ -227,7 +227,7 @@ pub restricted fn Stackup.extrapolate_pair_width_for(self, gap: F64, target_ohms
         target == target_ohms and identical(reachable, reach) and not is_within(target, reach)
       :not_positive(:target) => not is_positive(target_ohms)
       :not_computable => not (is_computable_beside(self, gap, 0.0) and is_height_moderate)
-      else => names_a_bad_input(refusal, self, :gap, gap)
+      else => refusal.names_a_bad_input(self, :gap, gap)
     }
   }
 
@@ -271,7 +271,7 @@ pub restricted fn Stackup.extrapolate_pair_gap_for(self, width: F64, target_ohms
         target == target_ohms and identical(reachable, reach) and not is_within(target, reach)
       :not_positive(:target) => not is_positive(target_ohms)
       :not_computable => not (is_computable_beside(self, width, 0.0) and is_height_moderate)
-      else => names_a_bad_input(refusal, self, :width, width)
+      else => refusal.names_a_bad_input(self, :width, width)
     }
   }
 
@@ -437,26 +437,23 @@ proof fn coarsened_lengths_keep_order(stackup: Stackup, less: F64, more: F64) {
 
 // The claims' terms. As for single traces, they repeat the limits on purpose.
 
-spec fn pair_widths() -> Bounds { Bounds { low: 0.1, high: 10.0 } }
-spec fn pair_gaps() -> Bounds { Bounds { low: 0.05, high: 10.0 } }
-
-spec fn is_pair_in_range(stackup: Stackup, width: F64, gap: F64, slack: F64) -> Bool {
-  is_in_pair_range(stackup, width, pair_widths(), slack)
-    and is_in_pair_range(stackup, gap, pair_gaps(), slack)
+spec fn pair_widths() -> Limits {
+  Limits { ratios: Bounds { low: 0.1, high: 10.0 }, max_permittivity: 18.0 }
 }
 
-// True if the stackup and one of a pair's two lengths are in range.
-spec fn is_in_pair_range(stackup: Stackup, length: F64, valid: Bounds, slack: F64) -> Bool {
-  valid.low * (1.0 - slack) <= length / stackup.height <= valid.high * (1.0 + slack)
-    and 1.0 <= stackup.permittivity <= 18.0
-    and is_thin_enough(stackup, stackup.height, slack)
-    and is_thin_enough(stackup, length, slack)
+spec fn pair_gaps() -> Limits {
+  Limits { ratios: Bounds { low: 0.05, high: 10.0 }, max_permittivity: 18.0 }
+}
+
+spec fn is_pair_in_range(stackup: Stackup, width: F64, gap: F64, slack: F64) -> Bool {
+  is_in_range(stackup, width, pair_widths(), slack)
+    and is_in_range(stackup, gap, pair_gaps(), slack)
 }
 
 // True if there's no fault in the stackup or in the length that was given.
-spec fn is_valid_beside(stackup: Stackup, given: F64, valid: Bounds) -> Bool {
+spec fn is_valid_beside(stackup: Stackup, given: F64, limits: Limits) -> Bool {
   is_physical(stackup, given)
-    and is_in_pair_range(stackup, given, valid, 0.0)
+    and is_in_range(stackup, given, limits, 0.0)
     and is_computable(stackup, stackup.thickness, 0.0)
 }
 
@@ -506,31 +503,5 @@ spec fn gap_reach_of(stackup: Stackup, width: F64, ratios: Bounds) -> Bounds {
   Bounds {
     low: pair_formula_ohms(stackup, width / stackup.height, ratios.low),
     high: pair_formula_ohms(stackup, width / stackup.height, ratios.high),
-  }
-}
-
-// True if the refusal is about a real fault in the stackup or in the length called `name`, and
-// gives the right figures.
-spec fn is_true_of(
-  refusal: Refusal,
-  stackup: Stackup,
-  name: Input,
-  length: F64,
-  valid: Bounds,
-) -> Bool {
-  match refusal {
-    :permittivity_out_of_range(value, bounds) => value == stackup.permittivity
-      and value > 18.0
-      and bounds == Bounds { low: 1.0, high: 18.0 }
-    :ratio_out_of_range(input, ratio, bounds) => input == name
-      and ratio == length / stackup.height
-      and bounds == valid
-      and not is_within(ratio, valid)
-    :too_thick(:height, thickness, allowed) =>
-      is_too_thick(stackup, stackup.height, thickness, allowed)
-    :too_thick(input, thickness, allowed) =>
-      input == name and is_too_thick(stackup, length, thickness, allowed)
-    :not_computable => not is_computable(stackup, stackup.thickness, 0.0)
-    else => names_a_bad_input(refusal, stackup, name, length)
   }
 }

@@ -62,15 +62,21 @@ pub fn Trace.spread(self, tolerance: F64) -> Spread fails Refusal uses nothing {
     refusal is :bad_etch(given, fault)
       and given == tolerance
       and (fault == :nothing_left(:width)) == (narrow <= 0.0)
-      and (is_fault_of(fault, @stackup, :width, narrow, valid_ratios(@stackup.line))
-        or is_fault_of(fault, @stackup, :width, wide, valid_ratios(@stackup.line)))
+      and (fault.is_true_of(@stackup, :width, narrow, trace_widths(@stackup.line))
+        or fault.is_true_of(@stackup, :width, wide, trace_widths(@stackup.line)))
   }
 
   check_positive(tolerance, :tolerance)
   check_some_is_left(@width, :width, tolerance)
 
-  high_ohms = @etched_ohms(@width - tolerance) catch e { fail e.of_etch(tolerance) }
-  low_ohms = @etched_ohms(@width + tolerance) catch e { fail e.of_etch(tolerance) }
+  high_ohms = @etched_ohms(@width - tolerance) catch fault {
+    fail Refusal.bad_etch(tolerance, fault)
+  }
+
+  low_ohms = @etched_ohms(@width + tolerance) catch fault {
+    fail Refusal.bad_etch(tolerance, fault)
+  }
+
   Spread { low_ohms, high_ohms, is_differential: false, is_extrapolated: @is_extrapolated }
 }
 
@@ -108,10 +114,10 @@ pub fn Pair.spread(self, tolerance: F64) -> Spread fails Refusal uses nothing {
       and given == tolerance
       and (fault == :nothing_left(:width)) == (narrow <= 0.0)
       and (fault == :nothing_left(:gap)) == (narrow > 0.0 and near <= 0.0)
-      and (is_fault_of(fault, @stackup, :width, narrow, pair_widths())
-        or is_fault_of(fault, @stackup, :width, wide, pair_widths())
-        or is_fault_of(fault, @stackup, :gap, near, pair_gaps())
-        or is_fault_of(fault, @stackup, :gap, far, pair_gaps()))
+      and (fault.is_true_of(@stackup, :width, narrow, pair_widths())
+        or fault.is_true_of(@stackup, :width, wide, pair_widths())
+        or fault.is_true_of(@stackup, :gap, near, pair_gaps())
+        or fault.is_true_of(@stackup, :gap, far, pair_gaps()))
   }
 
   check_positive(tolerance, :tolerance)
@@ -120,12 +126,12 @@ pub fn Pair.spread(self, tolerance: F64) -> Spread fails Refusal uses nothing {
   check_some_is_left(@width, :width, tolerance)
   check_some_is_left(@gap, :gap, tolerance)
 
-  high_ohms = @etched_ohms(@width - tolerance, @gap + tolerance) catch e {
-    fail e.of_etch(tolerance)
+  high_ohms = @etched_ohms(@width - tolerance, @gap + tolerance) catch fault {
+    fail Refusal.bad_etch(tolerance, fault)
   }
 
-  low_ohms = @etched_ohms(@width + tolerance, @gap - tolerance) catch e {
-    fail e.of_etch(tolerance)
+  low_ohms = @etched_ohms(@width + tolerance, @gap - tolerance) catch fault {
+    fail Refusal.bad_etch(tolerance, fault)
   }
 
   Spread { low_ohms, high_ohms, is_differential: true, is_extrapolated: @is_extrapolated }
@@ -135,60 +141,84 @@ fn check_some_is_left(length: F64, input: Input, tolerance: F64) {
   if length - tolerance <= 0.0 { fail Refusal.bad_etch(tolerance, :nothing_left(input)) }
 }
 
-// Turns the refusal of a length into that of an etch. Some of the length is known to be left, so it
-// can only be `not_positive` by overflowing.
-fn Refusal.of_etch(self, tolerance: F64) -> Refusal {
-  fault: EtchFault = match self {
-    :not_positive(length) => :not_finite(length)
-    :ratio_out_of_range(length, ratio, valid) => :ratio_out_of_range(length, ratio, valid)
-    :too_thick(length, thickness, allowed) => :too_thick(length, thickness, allowed)
-    :not_computable => :not_computable
-    else => return self  // The others aren't about a width or a gap.
-  }
-
-  :bad_etch(tolerance, fault)
-}
-
 // Returns the impedance at this finished width, which has the drawn one's bounds. So only a caller
 // who has used an opt-out gets past the range. A width that the allowance lets in isn't moved onto
 // its bound, or the spread could leave out an etch between the two.
-fn Trace.etched_ohms(self, width: F64) -> F64 {
+fn Trace.etched_ohms(self, width: F64) -> F64 fails EtchFault {
+  proved require width > 0.0
+
   claim if succeeds { allows_width(self, width, 1e-10) }
   claim if allows_width(self, width, 5e-12) { succeeds }
-  claim if fails refusal {
-    is_refusal_of(refusal, @stackup, :width, width, valid_ratios(@stackup.line))
+  claim if fails fault {
+    fault.is_true_of(@stackup, :width, width, trace_widths(@stackup.line))
   }
 
-  check_positive(width, :width)
+  check_etched_finite(width, :width)
   if not @is_extrapolated {
-    @stackup.check_ratio(width, :width, @stackup.line.ratios, etching_allowance)
-    @stackup.check_thickness(width, :width, @stackup.line.max_thickness_ratio, etching_allowance)
+    @stackup.check_etched_ratio(width, :width, @stackup.line.ratios)
+    @stackup.check_etched_thickness(width, :width, @stackup.line.max_thickness_ratio)
   }
 
-  @stackup.check_computable(width, etching_allowance)
+  @stackup.check_etched_computable(width)
   @stackup.ohms_at(width / @stackup.height)
 }
 
-fn Pair.etched_ohms(self, width: F64, gap: F64) -> F64 {
+fn Pair.etched_ohms(self, width: F64, gap: F64) -> F64 fails EtchFault {
+  proved require width > 0.0, gap > 0.0
+
   claim if succeeds { allows_lengths(self, width, gap, 1e-10) }
   claim if allows_lengths(self, width, gap, 5e-12) { succeeds }
-  claim if fails refusal {
-    is_refusal_of(refusal, @stackup, :width, width, pair_widths())
-      or is_refusal_of(refusal, @stackup, :gap, gap, pair_gaps())
+  claim if fails fault {
+    fault.is_true_of(@stackup, :width, width, pair_widths())
+      or fault.is_true_of(@stackup, :gap, gap, pair_gaps())
   }
 
-  check_positive(width, :width)
-  check_positive(gap, :gap)
+  check_etched_finite(width, :width)
+  check_etched_finite(gap, :gap)
   if not @is_extrapolated {
-    @stackup.check_ratio(width, :width, pair_range.width_ratios, etching_allowance)
-    @stackup.check_ratio(gap, :gap, pair_range.gap_ratios, etching_allowance)
-    @stackup.check_thickness(width, :width, pair_range.max_thickness_ratio, etching_allowance)
-    @stackup.check_thickness(gap, :gap, pair_range.max_thickness_ratio, etching_allowance)
+    @stackup.check_etched_ratio(width, :width, pair_range.width_ratios)
+    @stackup.check_etched_ratio(gap, :gap, pair_range.gap_ratios)
+    @stackup.check_etched_thickness(width, :width, pair_range.max_thickness_ratio)
+    @stackup.check_etched_thickness(gap, :gap, pair_range.max_thickness_ratio)
   }
 
-  @stackup.check_computable(width, etching_allowance)
-  @stackup.check_computable(gap, etching_allowance)
+  @stackup.check_etched_computable(width)
+  @stackup.check_etched_computable(gap)
   @stackup.pair_ohms_at(width / @stackup.height, gap / @stackup.height)
+}
+
+// An etched length has a drawn one's bounds, but its own allowance and its own faults.
+
+fn check_etched_finite(length: F64, input: Input) {
+  if not length.is_finite() { fail EtchFault.not_finite(input) }
+}
+
+fn Stackup.check_etched_ratio(self, length: F64, input: Input, valid: Bounds) {
+  ratio = length / @height
+  if not valid.has_ratio(ratio, etching_allowance) {
+    fail EtchFault.ratio_out_of_range(input, ratio, valid)
+  }
+}
+
+fn Stackup.check_etched_thickness(self, length: F64, input: Input, max_ratio: F64) {
+  claim if max_ratio == 2.0 and is_positive(@thickness) and is_positive(length) {
+    if fails {
+      @thickness > 2.0 * length and not is_thin_enough(self, length, 5e-12)
+    } else {
+      is_thin_enough(self, length, 1e-10)
+    }
+  }
+
+  allowed = max_ratio * length
+  if @is_thicker_than(allowed, etching_allowance) {
+    fail EtchFault.too_thick(input, @thickness, allowed)
+  }
+}
+
+fn Stackup.check_etched_computable(self, length: F64) {
+  if not computable_ratios.has_ratio(length / @height, etching_allowance) {
+    fail EtchFault.not_computable
+  }
 }
 
 // The two rules of a spread, for any trace or pair, marked or not. Like the pair's rules of order,
@@ -302,7 +332,7 @@ spec fn falls_with_width(stackup: Stackup) -> Bool {
 spec fn allows_width(trace: Trace, width: F64, slack: F64) -> Bool {
   is_positive(width)
     and is_computable_beside(trace.stackup, width, slack)
-    and (trace.is_extrapolated or is_in_range(trace.stackup, width, slack))
+    and (trace.is_extrapolated or is_trace_in_range(trace.stackup, width, slack))
 }
 
 spec fn allows_lengths(pair: Pair, width: F64, gap: F64, slack: F64) -> Bool {
@@ -315,37 +345,20 @@ spec fn allows_lengths(pair: Pair, width: F64, gap: F64, slack: F64) -> Bool {
 
 // True if the length called `name` really has this fault once it's etched to `length`, and the
 // figures are right.
-spec fn is_fault_of(
-  fault: EtchFault,
+spec fn EtchFault.is_true_of(
+  self,
   stackup: Stackup,
   name: Input,
   length: F64,
-  valid: Bounds,
+  limits: Limits,
 ) -> Bool {
-  match fault {
+  match self {
     :nothing_left(input) => input == name and length <= 0.0
     :not_finite(input) => input == name and length == F64.infinity()
-    :ratio_out_of_range(input, ratio, bounds) =>
-      is_true_of(:ratio_out_of_range(input, ratio, bounds), stackup, name, length, valid)
+    :ratio_out_of_range(input, ratio, valid) =>
+      Refusal.ratio_out_of_range(input, ratio, valid).is_true_of(stackup, name, length, limits)
     :too_thick(input, thickness, allowed) =>
-      is_true_of(:too_thick(input, thickness, allowed), stackup, name, length, valid)
-    :not_computable => not is_computable_beside(stackup, length, 0.0)
-  }
-}
-
-// The same for a refusal that isn't yet an etch's.
-spec fn is_refusal_of(
-  refusal: Refusal,
-  stackup: Stackup,
-  name: Input,
-  length: F64,
-  valid: Bounds,
-) -> Bool {
-  match refusal {
-    :not_positive(input) => input == name and not is_positive(length)
-    :ratio_out_of_range(_, _, _) | :too_thick(_, _, _) =>
-      is_true_of(refusal, stackup, name, length, valid)
+      Refusal.too_thick(input, thickness, allowed).is_true_of(stackup, name, length, limits)
     :not_computable => not is_computable(stackup, length, 0.0)
-    else => false
   }
 }
