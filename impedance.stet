@@ -17,7 +17,7 @@ import ./coupling
 import ./formulas
 import ./search
 
-part pairs, spreads
+part allowances, pairs, spreads
 
 // The formulas check nothing, so a caller may only reach them by these calls: those that check
 // the range, and those that a program can ban. Making a helper `pub` would open a way round both. A
@@ -93,9 +93,9 @@ pub type Trace {
   pub readonly is_extrapolated: Bool,
 }
   claim is_physical(@stackup, @width)
-  claim @is_extrapolated or is_trace_in_range(@stackup, @width, 1e-14)
-  claim is_computable(@stackup, @width, 1e-14)
-    and is_computable(@stackup, @stackup.thickness, 1e-14)
+  claim @is_extrapolated or is_trace_in_range(@stackup, @width, most_slack(:drawn))
+  claim is_computable(@stackup, @width, most_slack(:drawn))
+    and is_computable(@stackup, @stackup.thickness, most_slack(:drawn))
   claim identical(@ohms, formula_ohms(@stackup, @width / @stackup.height))
 
 Trace is Shown {
@@ -195,10 +195,6 @@ pub const tolerance_ohms = 0.1
 // A length's ratio to the height. The formulas take fourth powers, which overflow not far beyond.
 const computable_ratios = Bounds { low: 1e-50, high: 1e50 }
 
-// How far past a bound a length may be, as a share of it. In floats, 0.0007 / 0.07 is a little less
-// than 0.01.
-const rounding_allowance = 1e-15
-
 // Returns the trace of this width, with its characteristic impedance.
 pub fn Stackup.impedance(self, width: F64) -> Trace fails Refusal uses nothing {
   claim never panics
@@ -211,7 +207,7 @@ pub fn Stackup.impedance(self, width: F64) -> Trace fails Refusal uses nothing {
   }
 
   claim if fails refusal { refusal.is_true_of(self, :width, width, trace_widths(@line)) }
-  claim if fails :too_thick(:width, _, _) { is_thin_enough(self, @height, 1e-14) }
+  claim if fails :too_thick(:width, _, _) { is_thin_enough(self, @height, most_slack(:drawn)) }
 
   check_positive(width, :width)
   @check_physical()
@@ -250,7 +246,7 @@ pub fn Stackup.width_for(self, target_ohms: F64) -> Trace fails Refusal uses not
 
   claim if is_physical(self, target_ohms)
       and @permittivity <= 128.0
-      and not is_thin_enough(self, @height, 1e-14) {
+      and not is_thin_enough(self, @height, most_slack(:drawn)) {
     fails :too_thick(:height, _, _)
   }
 
@@ -368,7 +364,7 @@ fn Stackup.extrapolated(self, width: F64) -> Trace {
 fn Stackup.usable_ratios(self, valid: Bounds, max_thickness_ratio: F64) -> Bounds {
   claim if max_thickness_ratio == 2.0 { identical(result, ratios_in_range(self, valid)) }
 
-  narrowest = @thickness * (1.0 - rounding_allowance) / max_thickness_ratio
+  narrowest = @thickness * (1.0 - Allowance.drawn.share) / max_thickness_ratio
   Bounds { ..valid, low: max(valid.low, narrowest / @height) }
 }
 
@@ -394,11 +390,11 @@ fn Stackup.solve(
   claim if succeeds { is_positive(result) }
   claim if fails refusal { refusal == :not_computable }
   claim if is_moderate(ratios) and 1e-50 <= @height <= 1e50 {
-    succeeds and ratios.has_ratio(result / @height)
+    succeeds and ratios.has_ratio(result / @height, :drawn)
   }
 
   claim if ratios == computable_ratios and 1e-6 <= @height <= 1e9 {
-    succeeds and computable_ratios.has_ratio(result / @height)
+    succeeds and computable_ratios.has_ratio(result / @height, :drawn)
   }
 
   found = search.crossing(curve, target, ratios.low, ratios.high)
@@ -415,7 +411,7 @@ fn Stackup.solve(
 proof fn a_ratio_in_range_survives_scaling(height: F64, ratio: F64, valid: Bounds) {
   claim if 1e-50 <= height <= 1e50 and is_moderate(valid) and is_within(ratio, valid) {
     F64.smallest_normal() <= height * ratio <= F64.max_value()
-      and valid.has_ratio(height * ratio / height)
+      and valid.has_ratio(height * ratio / height, :drawn)
   }
 
   if 1e-50 <= height <= 1e50 and is_moderate(valid) and is_within(ratio, valid) {
@@ -427,33 +423,34 @@ proof fn widening_stays_in_range(stackup: Stackup, valid: Bounds, found: F64, le
   spec height = stackup.height
   spec thickness = stackup.thickness
 
-  require is_physical(stackup, found), is_thin_enough(stackup, height, 1e-14)
+  require is_physical(stackup, found), is_thin_enough(stackup, height, most_slack(:drawn))
   require is_moderate(valid)
   require length == max(found, thickness / 2.0)
 
   claim is_positive(length)
-  claim if 1e-50 <= height <= 1e50 and valid.has_ratio(found / height) {
-    valid.has_ratio(length / height) and thickness * (1.0 - rounding_allowance) <= 2.0 * length
+  claim if 1e-50 <= height <= 1e50 and valid.has_ratio(found / height, :drawn) {
+    valid.has_ratio(length / height, :drawn)
+      and thickness * (1.0 - Allowance.drawn.share) <= 2.0 * length
   }
 
-  an_allowance_only_lessens(thickness)
+  an_allowance_is_between_its_slacks(thickness, :drawn)
   prove 0.0 <= thickness / 2.0 <= F64.max_value() / 2.0
   prove 0.0 < found <= length < F64.infinity()
-  if 1e-50 <= height <= 1e50 and valid.has_ratio(found / height) {
+  if 1e-50 <= height <= 1e50 and valid.has_ratio(found / height, :drawn) {
     prove thickness <= 1e51
     prove found / height <= length / height
     prove thickness / 2.0 / height <= 2.0
     if found < 1e-53 { prove found / height <= 1e-53 / height <= 0.002 }
     if found > 1e53 { prove found / height >= 1e53 / height >= 999.0 }
     prove 1e-53 <= found <= 1e53
-    prove thickness * (1.0 - rounding_allowance) <= 2.0 * length
+    prove thickness * (1.0 - Allowance.drawn.share) <= 2.0 * length
   }
 }
 
 proof fn a_computable_ratio_survives_scaling(height: F64, ratio: F64) {
   claim if 1e-6 <= height <= 1e9 and 1e-50 <= ratio <= 1e50 {
     F64.smallest_normal() <= height * ratio <= F64.max_value()
-      and computable_ratios.has_ratio(height * ratio / height)
+      and computable_ratios.has_ratio(height * ratio / height, :drawn)
   }
 
   if 1e-6 <= height <= 1e9 and 1e-50 <= ratio <= 1e50 {
@@ -486,42 +483,17 @@ fn Stackup.check_permittivity_range(self, valid: Bounds) {
 
 fn Stackup.check_ratio(self, length: F64, input: Input, valid: Bounds) {
   ratio = length / @height
-  if not valid.has_ratio(ratio) { fail Refusal.ratio_out_of_range(input, ratio, valid) }
+  if not valid.has_ratio(ratio, :drawn) { fail Refusal.ratio_out_of_range(input, ratio, valid) }
 }
 
 fn Stackup.check_thickness(self, length: F64, input: Input, max_ratio: F64) {
-  claim if max_ratio == 2.0 and is_positive(@thickness) and is_positive(length) {
-    if fails { not is_thin_enough(self, length, 0.0) } else { is_thin_enough(self, length, 1e-14) }
-  }
-
-  allowed = max_ratio * length
-  if @is_thicker_than(allowed, rounding_allowance) {
-    fail Refusal.too_thick(input, @thickness, allowed)
+  if not @allows_copper(length, max_ratio, :drawn) {
+    fail Refusal.too_thick(input, @thickness, max_ratio * length)
   }
 }
 
-fn Stackup.is_thicker_than(self, allowed: F64, allowance: F64) -> Bool {
-  proof an_allowance_only_lessens(@thickness)
-
-  @thickness * (1.0 - allowance) > allowed
-}
-
-proof fn an_allowance_only_lessens(thickness: F64) {
-  claim if is_positive(thickness) {
-    thickness * (1.0 - 1e-14) <= thickness * (1.0 - rounding_allowance) <= thickness
-      and thickness * (1.0 - 0.0) == thickness
-  }
-
-  claim if is_positive(thickness) {
-    thickness * (1.0 - 1e-10)
-      <= thickness * (1.0 - etching_allowance)
-      <= thickness * (1.0 - 5e-12)
-      <= thickness
-  }
-}
-
-fn Stackup.check_computable(self, length: F64, allowance: F64 = rounding_allowance) {
-  if not computable_ratios.has_ratio(length / @height, allowance) { fail Refusal.not_computable }
+fn Stackup.check_computable(self, length: F64) {
+  if not computable_ratios.has_ratio(length / @height, :drawn) { fail Refusal.not_computable }
 }
 
 fn Bounds.has(self, value: F64) -> Bool { @low <= value <= @high }
@@ -532,10 +504,6 @@ fn Bounds.rounded_inward(self) -> Bounds {
   low = (@low * 100.0).ceil() / 100.0
   high = (@high * 100.0).floor() / 100.0
   if @low <= low < high <= @high { Bounds { low, high } } else { self }
-}
-
-fn Bounds.has_ratio(self, ratio: F64, allowance: F64 = rounding_allowance) -> Bool {
-  @low * (1.0 - allowance) <= ratio <= @high * (1.0 + allowance)
 }
 
 fn Stackup.ohms_at(self, ratio: F64) -> F64 { @formula(coarsened(ratio)) }

@@ -34,8 +34,9 @@ pub type Pair {
   pub readonly is_extrapolated: Bool,
 }
   claim is_physical(@stackup, @width) and is_positive(@gap)
-  claim @is_extrapolated or is_pair_in_range(@stackup, @width, @gap, 1e-14)
-  claim is_computable_beside(@stackup, @width, 1e-14) and is_computable(@stackup, @gap, 1e-14)
+  claim @is_extrapolated or is_pair_in_range(@stackup, @width, @gap, most_slack(:drawn))
+  claim is_computable_beside(@stackup, @width, most_slack(:drawn))
+    and is_computable(@stackup, @gap, most_slack(:drawn))
   claim identical(
     @ohms,
     pair_formula_ohms(@stackup, @width / @stackup.height, @gap / @stackup.height),
@@ -401,7 +402,8 @@ proof fn pairs_keep_order(stackup: Stackup, narrow: F64, wide: F64, near: F64, f
   spec (low_alone, high_alone) =
     (formula_ohms(stackup, wide / height), formula_ohms(stackup, narrow / height))
 
-  require is_physical(stackup, narrow), is_computable(stackup, stackup.thickness, 1e-14)
+  require is_physical(stackup, narrow),
+    is_computable(stackup, stackup.thickness, most_slack(:drawn))
   require are_in_order(stackup, narrow, wide), are_in_order(stackup, near, far)
   require 0.0 < low_alone <= high_alone < F64.infinity()
 
@@ -464,8 +466,8 @@ spec fn is_computable_beside(stackup: Stackup, length: F64, slack: F64) -> Bool 
 // True of two lengths that a pair or a spread's end could have, if the first isn't the greater.
 spec fn are_in_order(stackup: Stackup, less: F64, more: F64) -> Bool {
   0.0 < less <= more < F64.infinity()
-    and is_computable(stackup, less, 1e-10)
-    and is_computable(stackup, more, 1e-10)
+    and is_computable(stackup, less, most_slack(:etched))
+    and is_computable(stackup, more, most_slack(:etched))
 }
 
 spec fn is_pair_of(pair: Pair, stackup: Stackup, width: F64, gap: F64) -> Bool {

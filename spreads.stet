@@ -23,11 +23,6 @@ Spread is Shown {
   }
 }
 
-// How far past a bound an etched length may be, as a share of it. Subtracting the tolerance keeps
-// the rounding of both numbers, and in range they can be 10,000 times what's left. So a length
-// that's on a bound in the caller's decimals may come out up to 2.3e-12 past it.
-const etching_allowance = 1e-11
-
 // Returns the impedances that this trace may have, if its finished width is within `tolerance` of
 // the drawn one. Unless the trace is extrapolated, all of those widths have to be in range.
 pub fn Trace.spread(self, tolerance: F64) -> Spread fails Refusal uses nothing {
@@ -45,15 +40,15 @@ pub fn Trace.spread(self, tolerance: F64) -> Spread fails Refusal uses nothing {
   }
 
   claim if succeeds {
-    allows_width(self, narrow, 1e-10) and allows_width(self, wide, 1e-10)
+    allows_width(self, narrow, most_slack(:etched))
+      and allows_width(self, wide, most_slack(:etched))
   }
 
   claim (fails :not_positive(:tolerance)) == not is_positive(tolerance)
 
-  // In floats, an end that's meant to be on a bound may be past it by up to about half this slack.
   claim if is_positive(tolerance)
-      and allows_width(self, narrow, 5e-12)
-      and allows_width(self, wide, 5e-12) {
+      and allows_width(self, narrow, least_slack(:etched))
+      and allows_width(self, wide, least_slack(:etched)) {
     succeeds
   }
 
@@ -99,13 +94,14 @@ pub fn Pair.spread(self, tolerance: F64) -> Spread fails Refusal uses nothing {
   }
 
   claim if succeeds {
-    allows_lengths(self, narrow, far, 1e-10) and allows_lengths(self, wide, near, 1e-10)
+    allows_lengths(self, narrow, far, most_slack(:etched))
+      and allows_lengths(self, wide, near, most_slack(:etched))
   }
 
   claim (fails :not_positive(:tolerance)) == not is_positive(tolerance)
   claim if is_positive(tolerance)
-      and allows_lengths(self, narrow, far, 5e-12)
-      and allows_lengths(self, wide, near, 5e-12) {
+      and allows_lengths(self, narrow, far, least_slack(:etched))
+      and allows_lengths(self, wide, near, least_slack(:etched)) {
     succeeds
   }
 
@@ -147,8 +143,8 @@ fn check_some_is_left(length: F64, input: Input, tolerance: F64) {
 fn Trace.etched_ohms(self, width: F64) -> F64 fails EtchFault {
   proved require width > 0.0
 
-  claim if succeeds { allows_width(self, width, 1e-10) }
-  claim if allows_width(self, width, 5e-12) { succeeds }
+  claim if succeeds { allows_width(self, width, most_slack(:etched)) }
+  claim if allows_width(self, width, least_slack(:etched)) { succeeds }
   claim if fails fault {
     fault.is_true_of(@stackup, :width, width, trace_widths(@stackup.line))
   }
@@ -166,8 +162,8 @@ fn Trace.etched_ohms(self, width: F64) -> F64 fails EtchFault {
 fn Pair.etched_ohms(self, width: F64, gap: F64) -> F64 fails EtchFault {
   proved require width > 0.0, gap > 0.0
 
-  claim if succeeds { allows_lengths(self, width, gap, 1e-10) }
-  claim if allows_lengths(self, width, gap, 5e-12) { succeeds }
+  claim if succeeds { allows_lengths(self, width, gap, most_slack(:etched)) }
+  claim if allows_lengths(self, width, gap, least_slack(:etched)) { succeeds }
   claim if fails fault {
     fault.is_true_of(@stackup, :width, width, pair_widths())
       or fault.is_true_of(@stackup, :gap, gap, pair_gaps())
@@ -195,30 +191,17 @@ fn check_etched_finite(length: F64, input: Input) {
 
 fn Stackup.check_etched_ratio(self, length: F64, input: Input, valid: Bounds) {
   ratio = length / @height
-  if not valid.has_ratio(ratio, etching_allowance) {
-    fail EtchFault.ratio_out_of_range(input, ratio, valid)
-  }
+  if not valid.has_ratio(ratio, :etched) { fail EtchFault.ratio_out_of_range(input, ratio, valid) }
 }
 
 fn Stackup.check_etched_thickness(self, length: F64, input: Input, max_ratio: F64) {
-  claim if max_ratio == 2.0 and is_positive(@thickness) and is_positive(length) {
-    if fails {
-      @thickness > 2.0 * length and not is_thin_enough(self, length, 5e-12)
-    } else {
-      is_thin_enough(self, length, 1e-10)
-    }
-  }
-
-  allowed = max_ratio * length
-  if @is_thicker_than(allowed, etching_allowance) {
-    fail EtchFault.too_thick(input, @thickness, allowed)
+  if not @allows_copper(length, max_ratio, :etched) {
+    fail EtchFault.too_thick(input, @thickness, max_ratio * length)
   }
 }
 
 fn Stackup.check_etched_computable(self, length: F64) {
-  if not computable_ratios.has_ratio(length / @height, etching_allowance) {
-    fail EtchFault.not_computable
-  }
+  if not computable_ratios.has_ratio(length / @height, :etched) { fail EtchFault.not_computable }
 }
 
 // The two rules of a spread, for any trace or pair, marked or not. Like the pair's rules of order,
@@ -282,7 +265,8 @@ proof fn a_pair_between_the_ends_is_held(drawn: Pair, tolerance: F64, width: F64
   spec stackup = drawn.stackup
 
   require falls_with_width(stackup), drawn.spread(tolerance) succeeds
-  require is_computable(stackup, width, 1e-10), is_computable(stackup, gap, 1e-10)
+  require is_computable(stackup, width, most_slack(:etched)),
+    is_computable(stackup, gap, most_slack(:etched))
   require drawn.width - tolerance <= width <= drawn.width + tolerance
   require drawn.gap - tolerance <= gap <= drawn.gap + tolerance
 
@@ -317,8 +301,8 @@ spec fn holds(spread: Spread, ohms: F64) -> Bool { spread.low_ohms <= ohms <= sp
 spec fn falls_with_width(stackup: Stackup) -> Bool {
   every narrow: F64, wide: F64 {
     if 0.0 < narrow <= wide
-        and is_computable(stackup, narrow, 1e-10)
-        and is_computable(stackup, wide, 1e-10) {
+        and is_computable(stackup, narrow, most_slack(:etched))
+        and is_computable(stackup, wide, most_slack(:etched)) {
       0.0
         < formula_ohms(stackup, wide / stackup.height)
         <= formula_ohms(stackup, narrow / stackup.height)
