@@ -50,14 +50,3 @@ fn Stackup.allows_copper(self, length: F64, max_ratio: F64, allowance: Allowance
 
   @thickness * (1.0 - allowance.share) <= max_ratio * length
 }
-
-proof fn an_allowance_is_between_its_slacks(thickness: F64, allowance: Allowance) {
-  claim if is_positive(thickness) {
-    thickness * (1.0 - most_slack(allowance))
-      <= thickness * (1.0 - allowance.share)
-      <= thickness * (1.0 - least_slack(allowance))
-      <= thickness
-  }
-
-  claim if is_positive(thickness) { thickness * (1.0 - 0.0) == thickness }
-}

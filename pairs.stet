@@ -285,7 +285,7 @@ pub restricted fn Stackup.extrapolate_pair_gap_for(self, width: F64, target_ohms
   pair
 }
 
-// The three opt-outs share this, for the reason given at `extrapolated`.
+// A pair's three opt-outs share this, for the reason given at `extrapolated`.
 fn Stackup.extrapolated_pair(self, width: F64, gap: F64) -> Pair {
   check_positive(width, :width)
   check_positive(gap, :gap)
@@ -437,7 +437,7 @@ proof fn coarsened_lengths_keep_order(stackup: Stackup, less: F64, more: F64) {
   rounding_keeps_widths_in_order(less, more, stackup.height)
 }
 
-// The claims' terms. As for single traces, they repeat the limits on purpose.
+// The claims' terms for pairs. Like those in terms.stet, they repeat the limits on purpose.
 
 spec fn pair_widths() -> Limits {
   Limits { ratios: Bounds { low: 0.1, high: 10.0 }, max_permittivity: 18.0 }
@@ -457,10 +457,6 @@ spec fn is_valid_beside(stackup: Stackup, given: F64, limits: Limits) -> Bool {
   is_physical(stackup, given)
     and is_in_range(stackup, given, limits, 0.0)
     and is_computable(stackup, stackup.thickness, 0.0)
-}
-
-spec fn is_computable_beside(stackup: Stackup, length: F64, slack: F64) -> Bool {
-  is_computable(stackup, length, slack) and is_computable(stackup, stackup.thickness, slack)
 }
 
 // True of two lengths that a pair or a spread's end could have, if the first isn't the greater.

@@ -293,7 +293,7 @@ proof fn etching_keeps_order(length: F64, tolerance: F64, growth: F64) {
   prove length + -tolerance <= length + -growth <= length + tolerance
 }
 
-// The claims' terms.
+// The claims' terms for spreads.
 
 spec fn holds(spread: Spread, ohms: F64) -> Bool { spread.low_ohms <= ohms <= spread.high_ohms }
 

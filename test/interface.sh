@@ -21,13 +21,10 @@ impedance.stet
 pub data Bounds { low: F64, high: F64 }
 pub table Line | ratios: Bounds                    | permittivities: Bounds           | max_thickness_ratio: F64 {
 pub data Stackup {
+
+traces.stet (part of impedance)
 pub type Trace {
 Trace is Shown
-pub type Input = width | height | thickness | target | gap | tolerance
-pub type Refusal =
-Refusal is Shown
-pub type EtchFault =
-pub const tolerance_ohms = 0.1
 pub fn Stackup.impedance(self, width: F64) -> Trace fails Refusal
 pub fn Stackup.width_for(self, target_ohms: F64) -> Trace fails Refusal
 pub restricted fn Stackup.extrapolate_impedance(self, width: F64) -> Trace fails Refusal
@@ -50,4 +47,13 @@ pub type Spread {
 Spread is Shown
 pub fn Trace.spread(self, tolerance: F64) -> Spread fails Refusal
 pub fn Pair.spread(self, tolerance: F64) -> Spread fails Refusal
+
+refusals.stet (part of impedance)
+pub type Input = width | height | thickness | target | gap | tolerance
+pub type Refusal =
+Refusal is Shown
+pub type EtchFault =
+
+solving.stet (part of impedance)
+pub const tolerance_ohms = 0.1
 END
