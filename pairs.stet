@@ -114,12 +114,19 @@ pub fn Stackup.pair_width_for(self, gap: F64, target_ohms: F64) -> Pair fails Re
 
   @check_pair_search(gap, :gap, pair_range.gap_ratios, target_ohms)
 
-  usable = @usable_ratios(pair_range.width_ratios, pair_range.max_thickness_ratio)
-  check_reach(:width, target_ohms, @width_reach(gap, usable), is_extrapolated: false)
+  width = @solve_in_range(
+    :width,
+    target_ohms,
+    pair_range.width_ratios,
+    pair_range.max_thickness_ratio,
+    ratios => @width_reach(gap, ratios),
+    ratios => @solve_pair_width(gap, target_ohms, ratios),
+  )
+  prove if is_height_moderate {
+    pair_range.width_ratios.has_ratio(width / @height, :drawn)
+      and @allows_copper(width, 2.0, :drawn)
+  }
 
-  found = @solve_pair_width(gap, target_ohms, pair_range.width_ratios)
-  width = max(found, @thickness / pair_range.max_thickness_ratio)
-  proof widening_stays_in_range(self, pair_range.width_ratios, found, width)
   pair = @pair_impedance(width, gap)
   check_on_target(pair.ohms, target_ohms)
   pair
@@ -157,12 +164,18 @@ pub fn Stackup.pair_gap_for(self, width: F64, target_ohms: F64) -> Pair fails Re
 
   @check_pair_search(width, :width, pair_range.width_ratios, target_ohms)
 
-  usable = @usable_ratios(pair_range.gap_ratios, pair_range.max_thickness_ratio)
-  check_reach(:gap, target_ohms, @gap_reach(width, usable), is_extrapolated: false)
+  gap = @solve_in_range(
+    :gap,
+    target_ohms,
+    pair_range.gap_ratios,
+    pair_range.max_thickness_ratio,
+    ratios => @gap_reach(width, ratios),
+    ratios => @solve_pair_gap(width, target_ohms, ratios),
+  )
+  prove if is_height_moderate {
+    pair_range.gap_ratios.has_ratio(gap / @height, :drawn) and @allows_copper(gap, 2.0, :drawn)
+  }
 
-  found = @solve_pair_gap(width, target_ohms, pair_range.gap_ratios)
-  gap = max(found, @thickness / pair_range.max_thickness_ratio)
-  proof widening_stays_in_range(self, pair_range.gap_ratios, found, gap)
   pair = @pair_impedance(width, gap)
   check_on_target(pair.ohms, target_ohms)
   pair

@@ -5,6 +5,37 @@ part of impedance
 // How far the impedance of a solved width or gap may be from the target.
 pub const tolerance_ohms = 0.1
 
+// Returns the `sought` length that has the target impedance, among those that have `valid` ratios
+// to the height and that the copper allows. For any ratios, `reach` gives their impedances, and
+// `solve` searches them.
+//
+// The reach is that of the usable ratios, but the search covers all of the valid ones. It stops
+// once it's near enough, so the last digits of its answer depend on where it starts. Those digits
+// have to stay as they are, since callers already have solved lengths in their designs, and the
+// same inputs must go on giving the same length. Starting from the usable ratios would move them.
+// The price is that the search may stop just short of the length that the copper needs, so its
+// answer is raised to that.
+fn Stackup.solve_in_range(
+  self,
+  sought: Input,
+  target_ohms: F64,
+  valid: Bounds,
+  max_thickness_ratio: F64,
+  reach: fn(Bounds) -> Bounds,
+  solve: fn(Bounds) -> F64 fails Refusal,
+) -> F64 {
+  proved require is_physical(self, target_ohms), is_thin_enough(self, @height, most_slack(:drawn))
+  proved require is_moderate(valid), max_thickness_ratio == 2.0
+
+  usable = @usable_ratios(valid, max_thickness_ratio)
+  check_reach(sought, target_ohms, reach(usable), is_extrapolated: false)
+
+  found = solve(valid)
+  length = max(found, @thickness / max_thickness_ratio)
+  proof widening_stays_in_range(self, valid, found, length)
+  length
+}
+
 // The `valid` ratios, without those that are too narrow for the copper. A length that only the
 // allowance lets in can have another impedance than half the thickness has, so it counts too.
 fn Stackup.usable_ratios(self, valid: Bounds, max_thickness_ratio: F64) -> Bounds {

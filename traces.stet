@@ -96,14 +96,14 @@ pub fn Stackup.width_for(self, target_ohms: F64) -> Trace fails Refusal uses not
   @check_thickness(@height, :height, @line.max_thickness_ratio)
   @check_computable(@thickness)
 
-  usable = @usable_ratios(@line.ratios, @line.max_thickness_ratio)
-  check_reach(:width, target_ohms, @reach(usable), is_extrapolated: false)
-
-  // The search covers all of the line's ratios, since the last digits of its answer depend on where
-  // it starts. So at the narrow end, it may stop just short of the width that the copper needs.
-  found = @solve(ratio => @formula(ratio), target_ohms, @line.ratios)
-  width = max(found, @thickness / @line.max_thickness_ratio)
-  proof widening_stays_in_range(self, @line.ratios, found, width)
+  width = @solve_in_range(
+    :width,
+    target_ohms,
+    @line.ratios,
+    @line.max_thickness_ratio,
+    ratios => @reach(ratios),
+    ratios => @solve_width(target_ohms, ratios),
+  )
   trace = @impedance(width)
   check_on_target(trace.ohms, target_ohms)
   trace
@@ -171,7 +171,7 @@ pub restricted fn Stackup.extrapolate_width_for(self, target_ohms: F64) -> Trace
   @check_computable(@thickness)
   check_reach(:width, target_ohms, @reach(computable_ratios), is_extrapolated: true)
 
-  width = @solve(ratio => @formula(ratio), target_ohms, computable_ratios)
+  width = @solve_width(target_ohms, computable_ratios)
   trace = @extrapolated(width)
   check_on_target(trace.ohms, target_ohms)
   trace
@@ -190,6 +190,10 @@ fn Stackup.extrapolated(self, width: F64) -> Trace {
 // The impedances of the traces whose widths have these ratios to the height.
 fn Stackup.reach(self, ratios: Bounds) -> Bounds {
   Bounds { low: @ohms_at(ratios.high), high: @ohms_at(ratios.low) }
+}
+
+fn Stackup.solve_width(self, target_ohms: F64, ratios: Bounds) -> F64 {
+  @solve(ratio => @formula(ratio), target_ohms, ratios)
 }
 
 // The claims' terms for single traces. Like those in terms.stet, they repeat the limits on purpose.
