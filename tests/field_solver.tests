@@ -187,45 +187,32 @@ test "the field solver agrees with another on pairs" {
   expect solved_pair(stackup, width, gap).is_near(ohms, ohms * 0.002)
 }
 
-// In these two tests, the copper is up to as thick as the trace is wide or the dielectric is high.
-test "microstrip agrees with the field solver across its range" {
+// Microstrip is furthest off at a width of 1, and stripline near 2.
+test "a single trace agrees with the field solver across its range" {
   set_time_limit(120s)
-  width = each(0.01, 0.1, 0.5, 1.0, 3.0, 10.0, 100.0)
-  thickness = min(width, 1.0) * each(0.001, 0.2, 1.0)
-  (permittivity, tolerance) = each((1.0, 0.015), (4.3, 0.015), (10.0, 0.015), (128.0, 0.035))
-  solved = solved_microstrip(width, thickness, permittivity)
-  expect formulas.microstrip(width, thickness, permittivity).is_near(solved, solved * tolerance)
-}
+  (line, permittivity, thin_error, thick_error) = each(
+    (Line.microstrip, 1.0, 0.015, 0.023),
+    (Line.microstrip, 4.3, 0.015, 0.023),
+    (Line.microstrip, 10.0, 0.015, 0.023),
+    (Line.microstrip, 128.0, 0.035, 0.047),
+    (Line.stripline, 1.0, 0.015, 0.023),
+    (Line.stripline, 128.0, 0.015, 0.023),
+  )
+  width = each(0.01, 0.1, 0.5, 1.0, 2.0, 3.0, 10.0, line.ratios.high)
 
-test "stripline agrees with the field solver across its range" {
-  set_time_limit(120s)
-  width = each(0.01, 0.1, 0.5, 1.0, 3.0, 10.0, 20.0)
-  thickness = min(width, 1.0) * each(0.001, 0.2, 1.0)
-  permittivity = each(1.0, 128.0)
-  solved = solved_stripline(width, thickness, permittivity)
-  expect formulas.stripline(width, thickness, permittivity).is_near(solved, solved * 0.015)
-}
+  // Copper is thin if it's no thicker than the trace is wide or the dielectric is high. Twice that
+  // is the thickest that's accepted.
+  copper = each(0.001, 0.2, 1.0, 1.5, 2.0)
+  error = if copper <= 1.0 { thin_error } else { thick_error }
+  thickness = copper * min(width, 1.0)
 
-// These two reach the thickest copper that's accepted. Microstrip is furthest off at a width of 1,
-// and stripline near 2.
-test "microstrip agrees with the field solver up to the thickest copper" {
-  set_time_limit(120s)
-  width = each(0.01, 0.1, 0.5, 1.0, 3.0, 10.0, 100.0)
-  thickness = min(width, 1.0) * each(1.5, 2.0)
-  (permittivity, tolerance) = each((1.0, 0.023), (4.3, 0.023), (10.0, 0.023), (128.0, 0.047))
-  solved = solved_microstrip(width, thickness, permittivity)
-  stackup = Stackup { line: :microstrip, height: 1.0, thickness, permittivity }
-  expect stackup.impedance(width).ohms.is_near(solved, solved * tolerance)
-}
+  solved = match line {
+    :microstrip => solved_microstrip(width, thickness, permittivity)
+    :stripline => solved_stripline(width, thickness, permittivity)
+  }
 
-test "stripline agrees with the field solver up to the thickest copper" {
-  set_time_limit(120s)
-  width = each(0.01, 0.1, 0.5, 1.0, 2.0, 3.0, 10.0, 20.0)
-  thickness = min(width, 1.0) * each(1.5, 2.0)
-  permittivity = each(1.0, 128.0)
-  solved = solved_stripline(width, thickness, permittivity)
-  stackup = Stackup { line: :stripline, height: 1.0, thickness, permittivity }
-  expect stackup.impedance(width).ohms.is_near(solved, solved * 0.023)
+  stackup = Stackup { line, height: 1.0, thickness, permittivity }
+  expect stackup.impedance(width).ohms.is_near(solved, solved * error)
 }
 
 // These cross the width of 1e-4, below which the effective permittivity is held.
