@@ -325,7 +325,7 @@ test "a marked pair's spread is refused if floats can't compute with an end" {
   expect refusal(() => pair.spread(tolerance)) == :bad_etch(tolerance, :not_computable)
 }
 
-test "an etch that's too wide for a float isn't said to leave no width" {
+test "a width that etching makes too large for a float is refused, marked or not" {
   huge = Stackup { ..outer, height: 1e308, thickness: 1e307 }
   trace = each(huge.impedance(1.5e308), huge.extrapolate_impedance(1.5e308))
   expect refusal(() => trace.spread(1e308)) == :bad_etch(1e308, :not_finite(:width))

@@ -13,7 +13,7 @@ fn stated_share(words: Str) -> F64 {
 
 fn stated_fall() -> F64 { stated_share("can lower a pair's impedance, by up to") }
 
-test "the README's figure covers the falls that were reported" {
+test "a stripline pair can fall with height, by no more than the README says" {
   (thickness, height, before, after) =
     each((0.018, 1.6, "85.20", "84.37"), (0.00001, 2.0, "95.37", "92.72"))
   stackup = Stackup { line: :stripline, height: 0.8, thickness, permittivity: 4.3 }

@@ -59,7 +59,7 @@ test "the copper may be twice as thick as the dielectric is high, and no more" {
     == :too_thick(:height, 0.051, 0.05)
 }
 
-test "a flex board still gets its width" {
+test "a flex board, whose copper is thicker than its film, gets a width" {
   flex = Stackup { line: :microstrip, height: 0.025, thickness: 0.035, permittivity: 3.4 }
   trace = flex.width_for(50.0)
   expect trace.width.to_fixed(4) == "0.0407" and not trace.is_extrapolated
@@ -91,12 +91,12 @@ test "the width allows for rounding in the thickness, and for no more" {
 }
 
 // Half of this thickness isn't a float, and would round down to the width.
-test "the bound holds for the very smallest floats" {
+test "the bound on copper holds for the very smallest floats" {
   stackup = Stackup { ..outer, height: 5e-323, thickness: 2.5e-323 }
   expect stackup.impedance(1e-323) fails :too_thick(:width, _, _)
 }
 
-test "the ratio is checked before the width, and so is the height" {
+test "the ratio and the height are blamed before a width that's too narrow for the copper" {
   expect refusal(() => outer.impedance(0.001))
     == :ratio_out_of_range(:width, 0.005, outer.line.ratios)
   expect Stackup { ..outer, thickness: 0.5 }.impedance(0.1) fails :too_thick(:height, _, _)
@@ -241,8 +241,7 @@ test "the reach ends at 0.01 heights, where that's wider than half the thickness
     == "no width in range gives 300 ohms, only about 1.77 to 215.21"
 }
 
-// These were solved before thickness had a bound.
-test "the bound on thickness doesn't move a solved width, even near the narrow end" {
+test "a solved width keeps its last digits, even near the ends of the range" {
   (stackup, target, width) = each(
     (outer, 1.77, 19.889819432636138),
     (outer, 50.0, 0.35901089804505915),
@@ -415,7 +414,7 @@ test "the opt-out's reach is marked, and isn't said to be in range" {
   expect not message(() => inner.extrapolate_width_for(200.0)).contains("in range")
 }
 
-test "the opt-out still refuses what can't exist" {
+test "even the opt-out refuses what can't exist" {
   bad = each(0.0, -0.0, -0.2, F64.nan(), F64.infinity())
   expect outer.extrapolate_impedance(bad) fails :not_positive(:width)
   expect outer.extrapolate_width_for(bad) fails :not_positive(:target)
@@ -470,7 +469,7 @@ test "the opt-out's reach ends exactly at the narrowest and the widest computabl
 // However narrow a stripline is, its thickness keeps its impedance down.
 expect inner.extrapolate_width_for(200.0) fails :out_of_reach(:width, _, _, _)
 
-test "a hair-thin microstrip still has the higher impedance" {
+test "of two hair-thin microstrips, the narrower has the higher impedance" {
   expect outer.extrapolate_impedance(1e-30).ohms > outer.extrapolate_impedance(1e-6).ohms
 }
 
