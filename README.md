@@ -1,28 +1,60 @@
 # impedance
 
-A Stet package that gives the characteristic impedance of a microstrip or stripline trace, or the width for a target impedance. It sizes differential pairs too, and gives the spread of impedance for an etching tolerance. It uses closed-form formulas, and refuses inputs outside the range where they're valid.
+This is a Stet package for sizing the traces of a circuit board. Give it a microstrip or stripline trace, and it returns the characteristic impedance. Give it a target impedance, and it returns the width. It also sizes differential pairs, and says how far a fabricator's etching can move an impedance.
 
-Add it to your program, where DIR is this folder:
+It uses closed-form formulas, so it's a quick step to take before you run a field solver. A formula can only be trusted over some range, and the package refuses inputs outside it. You can opt out of that to explore, and the answer is then marked as extrapolated.
 
-    stet add DIR pcb/impedance
+## An example
+
+Start in an empty folder, and create a program that uses the package. These commands expect the package to be in a folder named impedance, next to yours.
+
+```sh
+stet new . tool empty
+stet add ../impedance pcb/impedance
+```
+
+Replace src/main.stet with this:
 
 ```stet
 import pcb/impedance { Stackup }
 
 fn main() {
   board = Stackup { line: :microstrip, height: 0.2, thickness: 0.035, permittivity: 4.3 }
-  Console.print("{board.impedance(0.35)}")  // 50.71 ohms
-  Console.print(board.width_for(50.0).width.to_fixed(3))  // 0.359
+  Console.print("A width of 0.35 gives {board.impedance(0.35)}")
+  Console.print("50 ohms needs a width of {board.width_for(50.0).width.to_fixed(3)}")
 
-  _ = board.width_for(200.0) catch e {
-    Console.print("{e}")  // no width in range gives 200 ohms, only about 1.77 to 128.58
-  }
+  _ = board.width_for(200.0) catch e { Console.print("Refused: {e}") }
 }
 ```
 
-Lengths can be in any one unit. `thickness` is the copper's, and `height` is the dielectric between the trace and the plane. A stripline has that much on **each** side, so its planes are `2 * height + thickness` apart.
+Then run it:
+
+```console
+$ stet run
+A width of 0.35 gives 50.71 ohms
+50 ohms needs a width of 0.359
+Refused: no width in range gives 200 ohms, only about 1.77 to 128.58
+```
+
+Lengths can be in any one unit, and these are in millimeters. `thickness` is the copper's, and `height` is the dielectric between the trace and the plane. A stripline has that much on **each** side, so its planes are `2 * height + thickness` apart.
 
 Each call returns a `Trace`, with its `width`, `ohms`, `stackup` and `is_extrapolated`, or fails with a `Refusal` that says why. demo/main.stet is a longer example.
+
+## What's proved, in short
+
+These things are proved, with a tiny allowance for rounding:
+- An answer that isn't marked as extrapolated has inputs within its formula's range, and every answer from an opt-out is marked.
+- A dimension that's zero or negative never gets an answer.
+- A solved width or gap is accepted when you put it back in.
+- Unless the lengths are extreme, a refusal's reason is true, and inputs that are in range are refused only if the target is out of reach or the etch leaves the range.
+
+These things are only tested:
+- The formulas are within a few percent of a field solver. The next sections give the figures.
+- A single trace's impedance is finite and above zero, and never rises as the trace gets wider. If that's so, it's proved that a pair's impedance never rises with its width or falls with its gap, and that every etch within your tolerance is within the spread.
+- The search finds a length that's within a tenth of an ohm of your target. That's also checked on every call, and a miss would panic.
+- The ban that's given below stops the opt-outs.
+
+[The full account](#whats-proved-in-full) is at the end, with the limits of each proof.
 
 ## Ranges and accuracy
 
@@ -106,7 +138,7 @@ A fabrication check bans all five by name in its package.stet. Then it doesn't b
 
 The ban goes by the name that this package was added under. If another package brings a copy of it under a different name, such as vendor/impedance, repeat the line with that name. `stet needs` lists the opt-outs that your check still uses, whatever they're called.
 
-## What's proved
+## What's proved, in full
 
 The proofs are about what the formulas give. How close that is to a real board is only tested.
 
@@ -115,27 +147,27 @@ Three limits apply throughout:
 - An input is only *valid* if its width, gap and thickness are from 10^-50 to 10^50 heights. Unless the call is an opt-out, it also has to be in range.
 - A rule with a † rests on something that's **only tested: that a single trace's impedance is finite and above zero, and never rises as the trace gets wider.**
 
-Every trace and pair:
+These hold of every trace and pair:
 - Its impedance is what its line's formula gives for its lengths and its stackup, with their ratios to the height rounded to about ten digits. So lengths that are closer than that may have the same impedance.
 - Unless it's marked as extrapolated, its ratios, permittivity and copper are all in range. The opt-outs mark every answer, including the impedances in an `out_of_reach` refusal, and the five calls that check the range mark none.
 - None of its dimensions is zero, negative, infinite or NaN. Its width, gap and thickness are from 10^-50 to 10^50 heights.
 
-Asking for an impedance:
+These hold when you ask for an impedance:
 - Every valid input gets an answer, for just the lengths and the stackup that you gave. The call never panics.
 - A refusal's reason is true, and so is any length that it names. `impedance` blames the width for thick copper only if the height allows that copper.
 
-Solving for a width or a gap:
+These hold when you solve for a width or a gap:
 - The solved length is accepted when you put it back in, and gives the same trace or pair.
 - A target is *within reach* if it lies between the impedances at the least and the greatest length that the call may use. With valid inputs, any other target is refused as `out_of_reach`, with those two impedances and the length that was sought. That's so even if it's within a tenth of an ohm of one of them.
 - With valid inputs, a target within reach is never refused. Any refusal's reason is true. Both are proved for heights from 10^-50 to 10^50, or from 10^-6 to 10^9 for the opt-outs, in whatever unit you use.
 - If the copper is too thick for the height, `width_for` says so whatever the target, unless an input is bad or the permittivity is out of range.
 - The search always ends. **That it finds the target is only tested, and checked on every call:** the answer is put back through the formula, and has to be within 0.1 ohm. A miss would be a bug, and is the only way that these calls can panic.
 
-Pairs, marked or not:
+These hold of pairs, marked or not:
 - Moving the traces apart never lowers the impedance, and widening them never raises it.†
 - The impedance is never more than twice that of one such trace alone.†
 
-Spreads, marked or not:
+These hold of spreads, marked or not:
 - The two impedances are the formula's at the two ends of the tolerance, with a pair's gap moving against its width.
 - A spread is marked just when its trace or pair is, and is differential just when it's a pair's.
 - A bad tolerance is refused as such, ahead of anything else. A good one gets a spread just when the etched lengths at both ends are valid, so an unmarked spread stays in range. It's still given if rounding takes an end past a bound by up to 5 parts in 10^12. Neither call panics.
@@ -143,18 +175,20 @@ Spreads, marked or not:
 - A trace or a pair that's etched anywhere within the tolerance, or exactly as drawn, has an impedance within the spread.† That's for etched lengths as floats work them out. The same length typed as a decimal can round differently, and be outside in about the tenth digit.
 - A larger tolerance, unless it's refused, never raises the lowest impedance or lowers the highest.†
 
-**Checked by the compiler:** the formulas can only be reached through the five calls that check the range, the five opt-outs and the two for spreads.
+**The compiler checks** that the formulas can only be reached through the five calls that check the range, the five opt-outs and the two for spreads.
 
-**Only tested:**
-- That a single trace's impedance is finite and above zero, and that a wider trace never has a higher one, even when it's extrapolated or only one float wider. That's also why no length gives a target that's out of reach. It's proved that rounding the ratio never puts two widths in the wrong order.
-- The formulas' values. They're compared with the exact solution for a thin stripline, with a field solver in tests/, and to twelve digits with a second transcription of the equations. The last covers widths far outside the ranges, and the field solver covers microstrip down to 10^-7 heights.
-- The coupling's values. They're compared with the field solver, and to twelve digits with a second transcription.
-- How far two stackups can be in the wrong order. tests/stackups.tests searches a grid across the pair's range, and compares what it finds with the figures above.
-- That the reach ends at the very narrowest width or gap that's accepted.
-- That bad inputs, the permittivity and the ratio are refused ahead of thick copper, and the whole order of a pair's refusals.
-- That an etch which is exactly on a bound in your decimals gets its spread.
-- Which fault a spread reports when some of each length is left, but the etched lengths have several.
-- That at more extreme heights than those above, a target within reach is refused only if a normal float can't hold the length that the search finds.
-- The printed text: that it shows the mark, that it says when an etch is at fault, and that the impedances which a refusal offers can be solved for.
-- That a caller can't make up a pair, pass one off as a trace, or change a spread.
-- That the ban above stops the opt-outs, through trusted packages too, and that the package offers nothing else, such as a wrapper round one. test/interface.sh lists all that's public.
+**The rest is only tested:**
+- A single trace's impedance is finite and above zero, and a wider trace never has a higher one, even when it's extrapolated or only one float wider. That's also why no length gives a target that's out of reach. It's proved that rounding the ratio never puts two widths in the wrong order.
+- The formulas' values are compared with the exact solution for a thin stripline, with a field solver in tests/, and to twelve digits with a second transcription of the equations. The last covers widths far outside the ranges, and the field solver covers microstrip down to 10^-7 heights.
+- The coupling's values are compared with the field solver, and to twelve digits with a second transcription.
+- Two stackups are in the wrong order by no more than the figures above. tests/stackups.tests searches a grid across the pair's range, and compares what it finds with them.
+- The reach ends at the very narrowest width or gap that's accepted.
+- Bad inputs, the permittivity and the ratio are refused ahead of thick copper, and all of a pair's refusals come in a fixed order, which NOTES.md gives.
+- An etch that's exactly on a bound in your decimals gets its spread.
+- When some of each length is left, but the etched lengths have several faults, a spread reports the first in the order that NOTES.md gives.
+- At more extreme heights than those above, a target within reach is refused only if a normal float can't hold the length that the search finds.
+- The printed text shows the mark and says when an etch is at fault, and the impedances that a refusal offers can be solved for.
+- A caller can't make up a pair, pass one off as a trace, or change a spread.
+- The ban above stops the opt-outs, through trusted packages too, and the package offers nothing else, such as a wrapper round one. test/interface.sh lists all that's public.
+
+To check all of this yourself, run `stet prove --thorough` and then `stet test --thorough --scripts` in this folder.
